@@ -1,0 +1,2 @@
+# rehearse
+Steps a written switching plan through a model substation, on the whole terminal.
