@@ -7,8 +7,8 @@ import screen_io { ScreenIo }
 import system
 import terminal
 import extra/term_ui as ui
-import ./drawing { Drawing }
 import ./mistake { Mistake }
+import ./model { Model }
 import ./view
 
 // Shows the substation in MODEL.
@@ -21,9 +21,9 @@ const time_to_stop = 5s
 
 type Failure { message: LogLine }
 
-fn load(file: cli.File) -> Drawing {
+fn load(file: cli.File) -> Model {
   text = io.read_text(file.path()) catch e { fail Failure { message: "{e}" } }
-  drawing.read(text.lines(), 1) catch e { fail refusal(file, e) }
+  model.read(text) catch e { fail refusal(file, e) }
 }
 
 fn refusal(file: cli.File, mistake: Mistake) -> Failure {
@@ -35,7 +35,7 @@ fn run(options: Options) -> ui.Ending {
   var state = load(options.model)
   (ending, received) = terminal.full_screen(time_to_stop, screen => with ScreenIo = screen.io() {
     ui.run(edit state, (edit draft, edit provider) => with ui.View = edit provider {
-      view.show(draft)
+      view.show(draft.drawing)
     })
   }) catch e {
     fail Failure { message: "can't use the terminal: {e}" }

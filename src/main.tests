@@ -2,10 +2,11 @@
 import sockets { FakeSignals }
 import system { FakeDisk, FakeEnv, FakeLog, FakeStdin, FakeStdout }
 import unix { FakeTerminal }
+import ./samples
 
 fn disk_with_files() -> FakeDisk {
   var disk = FakeDisk.new()
-  disk.files["yard.model"] = copy "[Grid]-[Town]".bytes
+  disk.files["yard.model"] = copy samples.riverside_text.bytes
   disk
 }
 
@@ -22,7 +23,7 @@ test "q quits, and the terminal is put back" {
   run_as_written()
   Stdin.after(2s, "q")
   expect main() == 0 and Terminal.mode is :normal
-  expect Stdout.out.contains("Town")
+  expect Stdout.out.contains("Hospital")
 }
 
 test "Ctrl-C isn't a success" {
@@ -46,7 +47,7 @@ test "it says so if there's no terminal" {
 
 test "a mistake in the model is reported with its file and line" {
   run_as_written()
-  Fs.files["yard.model"] = copy "[Grid]-".bytes
+  Fs.files["yard.model"] = copy "diagram\n[Grid]-".bytes
   expect main() == 1
-  expect Log.lines == ["rehearse: yard.model: line 1: the wire in column 7 has a loose end"]
+  expect Log.lines == ["rehearse: yard.model: line 2: the wire in column 7 has a loose end"]
 }

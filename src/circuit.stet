@@ -1,0 +1,46 @@
+// What a substation is made of, and what's wired to what.
+
+pub table Kind | noun: Str          | wires: Size? {
+  source       | "source"           | none
+  customer     | "customer"         | none
+  line         | "line"             | none
+  transformer  | "transformer"      | none
+  bus          | "bus"              | none
+  breaker      | "breaker"          | 2
+  isolator     | "isolating switch" | 2
+  ground       | "grounding switch" | 1
+  wire         | "wire"             | none
+}
+
+pub fn Kind.is_switch(self) -> Bool { self is :breaker | :isolator | :ground }
+
+// A part's place in `Circuit.parts`, which is also the place of its spot in the drawing.
+pub type Id = Size
+
+// Each character of wire is a part with no name, so that a path can be traced on the diagram.
+pub data Part { kind: Kind, name: Text, neighbors: List<Id> = [] }
+
+pub data Circuit { parts: List<Part> }
+
+pub fn Circuit.kind(self, id: Id) -> Kind { @parts[id].kind }
+
+pub fn Circuit.name(self, id: Id) -> Str { @parts[id].name }
+
+pub table Position | verb: Str {
+  open             | "open"
+  closed           | "close"
+}
+
+// Where the switches stand. A part that isn't a switch counts as closed, since it always conducts.
+pub data Positions { open: Set<Id> = Set() }
+
+pub fn Positions.at(self, id: Id) -> Position {
+  if @open.has(id) { :open } else { :closed }
+}
+
+pub fn Positions.set(edit self, switch: Id, position: Position) {
+  match position {
+    :open => @open.add(switch)
+    :closed => @open.swap_remove(switch)
+  }
+}

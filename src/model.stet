@@ -1,0 +1,111 @@
+// Reads an instructor's model: what each name is, how the switches normally stand, and the diagram.
+import ./circuit { Circuit, Id, Kind, Part, Positions }
+import ./drawing { Drawing }
+import ./mistake { Mistake }
+import ./statement { Statement }
+
+pub data Model {
+  title: Text = "Substation",
+  drawing: Drawing,
+  circuit: Circuit = Circuit { parts: [] },
+  ids: Map<Text, Id> = Map(),  // by name
+  normal: Positions = Positions {},
+}
+
+data Declaration { kind: Kind, line: Int }
+
+pub fn read(text: Str) -> Model {
+  statements = statement.split(text)
+  heading = statements.find_where(each => each.words is ["diagram"])
+    else fail Mistake { line: none, message: "there's no line that says diagram" }
+  rows = statements[heading + 1..].map(each => each.text)
+
+  var model = Model { drawing: drawing.read(rows, statements[heading].line + 1) }
+  model.add_parts(declarations(statements[..heading]))
+  model.add_wiring()
+  for each in statements[..heading] { model.apply(each) }
+  model
+}
+
+pub fn Model.find(self, name: Str, line: Int) -> Id {
+  @ids.get(name) else fail mistake.at(line, "the model has nothing named {name}")
+}
+
+pub fn Model.find_switch(self, name: Str, line: Int) -> Id {
+  id = @find(name, line)
+  kind = @circuit.kind(id)
+  if not kind.is_switch() {
+    fail mistake.at(line, "{name} is a {kind.noun}, not a switch")
+  }
+
+  id
+}
+
+fn declared_kind(statement: Statement) -> Kind? {
+  kind = try Kind.from_name(try statement.words.first())
+  if kind is :wire { none } else { kind }
+}
+
+fn declarations(statements: [Statement]) -> Map<Text, Declaration> {
+  var declared = Map<Text, Declaration>()
+  for each in statements {
+    kind = declared_kind(each) else continue
+    for name in each.words[1..] {
+      if declared.has(name) { fail mistake.at(each.line, "{name} is declared twice") }
+      declared[name] = Declaration { kind, line: each.line }
+    }
+  }
+
+  declared
+}
+
+fn Model.add_parts(edit self, declared: Map<Text, Declaration>) {
+  for id, spot in @drawing.spots {
+    :part(name) = spot.mark else {
+      @circuit.parts.push(Part { kind: :wire, name: "" })
+      continue
+    }
+
+    line = @drawing.line_of(id)
+    declaration = declared.get(name) else fail mistake.at(line, "{name} is drawn but not declared")
+    if @ids.has(name) { fail mistake.at(line, "{name} is drawn twice") }
+    @ids[name] = id
+    @circuit.parts.push(Part { kind: declaration.kind, name })
+  }
+
+  for name, declaration in declared {
+    if not @ids.has(name) {
+      fail mistake.at(declaration.line, "{name} isn't in the diagram")
+    }
+  }
+}
+
+fn Model.add_wiring(edit self) {
+  for (one, other) in @drawing.links {
+    @circuit.parts[one].neighbors.push(other)
+    @circuit.parts[other].neighbors.push(one)
+  }
+
+  for id, part in @circuit.parts {
+    line = @drawing.line_of(id)
+    count = part.neighbors.size
+    if count == 0 { fail mistake.at(line, "no wire touches {part.name}") }
+    if part.kind.wires is some(needed) and count != needed {
+      fail mistake.at(
+        line,
+        "{part.name} needs {needed.with_noun("wire", "wires")}, and has {count}",
+      )
+    }
+  }
+}
+
+fn Model.apply(edit self, statement: Statement) {
+  if declared_kind(statement) is not none { return }
+  (words, line) = (statement.words, statement.line)
+  match words {
+    [] => {}
+    ["title", ..] => @title = words[1..].join(" ")
+    ["open", ..] => for name in words[1..] { @normal.set(@find_switch(name, line), :open) }
+    else => fail mistake.at(line, "a line of a model can't begin with {words[0]}")
+  }
+}

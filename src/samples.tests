@@ -1,0 +1,14 @@
+// Models and helpers that several files of tests share.
+import ./circuit { Id }
+import ./model { Model }
+
+pub const riverside_text: Str = embed "../examples/riverside.model"
+
+pub fn riverside() -> Model { model.read(riverside_text) }
+
+pub fn id(station: Model, name: Str) -> Id { station.ids.get(name) else panic("no such name") }
+
+// The names along a path, without its wires.
+pub fn names(station: Model, ids: [Id]) -> Text {
+  ids.map(each => station.circuit.name(each)).filter(name => not name.is_empty()).join(" ")
+}
