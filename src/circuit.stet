@@ -31,6 +31,10 @@ pub table Position | verb: Str {
   closed           | "close"
 }
 
+pub fn Position.opposite(self) -> Position {
+  if self is :open { :closed } else { :open }
+}
+
 // Where the switches stand. A part that isn't a switch counts as closed, since it always conducts.
 pub data Positions { open: Set<Id> = Set() }
 

@@ -35,7 +35,7 @@ fn run(options: Options) -> ui.Ending {
   var state = load(options.model)
   (ending, received) = terminal.full_screen(time_to_stop, screen => with ScreenIo = screen.io() {
     ui.run(edit state, (edit draft, edit provider) => with ui.View = edit provider {
-      view.show(draft.drawing)
+      view.show(draft)
     })
   }) catch e {
     fail Failure { message: "can't use the terminal: {e}" }

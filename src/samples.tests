@@ -1,5 +1,5 @@
 // Models and helpers that several files of tests share.
-import ./circuit { Id }
+import ./circuit { Id, Positions }
 import ./model { Model }
 
 pub const riverside_text: Str = embed "../examples/riverside.model"
@@ -11,4 +11,15 @@ pub fn id(station: Model, name: Str) -> Id { station.ids.get(name) else panic("n
 // The names along a path, without its wires.
 pub fn names(station: Model, ids: [Id]) -> Text {
   ids.map(each => station.circuit.name(each)).filter(name => not name.is_empty()).join(" ")
+}
+
+// The normal positions, with each of the named switches thrown the other way.
+pub fn switched(station: Model, toggled: Str) -> Positions {
+  var positions = copy station.normal
+  for name in toggled.words() {
+    switch = id(station, name)
+    positions.set(switch, positions.at(switch).opposite())
+  }
+
+  positions
 }

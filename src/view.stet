@@ -1,13 +1,19 @@
 // What the screen shows, and what each key does.
 import extra/term_ui as ui
-import ./diagram
-import ./drawing { Drawing }
+import ./diagram { Scene }
+import ./model { Model }
+import ./survey
 
-pub fn show(drawing: Drawing) {
+pub fn show(model: Model) {
+  scene = Scene {
+    positions: model.normal,
+    conditions: survey.conditions(model.circuit, model.normal),
+  }
+
   ui.panel(
     "Diagram",
     height: :fill,
-    () => ui.canvas((edit frame) => diagram.paint(edit frame, drawing)),
+    () => ui.canvas((edit frame) => diagram.paint(edit frame, model, scene)),
   )
   if ui.is_pressed(:char('q'), help: "quit") { ui.quit() }
   ui.key_help()

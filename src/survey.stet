@@ -1,0 +1,55 @@
+// Works out what's live, dead, isolated or grounded.
+import ./circuit { Circuit, Id, Positions }
+import ./paths { End, Route, are_joined, is_path }
+
+pub table Condition | label: Str               | is_isolated: Bool | is_grounded: Bool {
+  live              | "live"                   | false             | false
+  dead              | "dead"                   | false             | false
+  isolated          | "isolated"               | true              | false
+  grounded          | "grounded, not isolated" | false             | true
+  safe              | "isolated and grounded"  | true              | true
+}
+
+pub spec fn is_live(circuit: Circuit, positions: Positions, id: Id) -> Bool {
+  are_joined(circuit, positions.open, :kind(:source), :part(id))
+}
+
+// Returns the condition of each part. That of an open switch says nothing about its two sides.
+pub fn conditions(circuit: Circuit, positions: Positions) -> List<Condition> {
+  claim result.size == circuit.parts.size
+  claim every id in 0..result.size { (result[id] is :live) == is_live(circuit, positions, id) }
+  claim every id in 0..result.size {
+    if result[id].is_isolated { not is_live(circuit, positions, id) }
+  }
+
+  claim every id in 0..result.size {
+    if result[id] is not :live {
+      result[id].is_grounded == are_joined(circuit, positions.open, :kind(:ground), :part(id))
+        and result[id].is_isolated
+          != are_joined(circuit, gaps(circuit, positions), :kind(:source), :part(id))
+    }
+  }
+
+  live = paths.reached(circuit, positions.open, :kind(:source))
+  exposed = paths.reached(circuit, gaps(circuit, positions), :kind(:source))
+  grounded = paths.reached(circuit, positions.open, :kind(:ground))
+  List.filled_by(circuit.parts.size, id => condition(live[id], exposed[id], grounded[id]))
+}
+
+table condition(live: Bool, exposed: Bool, grounded: Bool) -> Condition {
+  true  | _     | _     => :live
+  false | true  | false => :dead
+  false | false | false => :isolated
+  false | true  | true  => :grounded
+  false | false | true  => :safe
+}
+
+// The open switches that count toward isolation. A breaker doesn't, since it can close by remote
+// control and has no gap that a worker can see.
+pub fn gaps(circuit: Circuit, positions: Positions) -> Set<Id> {
+  claim every id in 0..circuit.parts.size {
+    result.has(id) == (positions.at(id) is :open and circuit.kind(id) is not :breaker)
+  }
+
+  positions.open.filter(id => circuit.kind(id) is not :breaker)
+}
