@@ -26,6 +26,11 @@ pub fn Circuit.kind(self, id: Id) -> Kind { @parts[id].kind }
 
 pub fn Circuit.name(self, id: Id) -> Str { @parts[id].name }
 
+// Writes a path as the names along it.
+pub fn Circuit.route(self, path: [Id]) -> Text {
+  path.filter(id => @kind(id) is not :wire).map(id => @name(id)).join(" → ")
+}
+
 pub table Position | verb: Str {
   open             | "open"
   closed           | "close"

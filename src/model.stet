@@ -3,6 +3,7 @@ import ./circuit { Circuit, Id, Kind, Part, Positions }
 import ./drawing { Drawing }
 import ./mistake { Mistake }
 import ./statement { Statement }
+import ./switching
 
 pub data Model {
   title: Text = "Substation",
@@ -24,6 +25,13 @@ pub fn read(text: Str) -> Model {
   model.add_parts(declarations(statements[..heading]))
   model.add_wiring()
   for each in statements[..heading] { model.apply(each) }
+  if switching.fault(model.circuit, model.normal) is some(path) {
+    fail Mistake {
+      line: none,
+      message: "a source starts out grounded: {model.circuit.route(path)}",
+    }
+  }
+
   model
 }
 

@@ -41,6 +41,11 @@ test "a line that isn't understood is refused" {
   expect refusal("open A" + rest) == "line 1: A is a bus, not a switch"
 }
 
+test "a model can't start with a source grounded" {
+  expect refusal("source S\nground G\ndiagram\n[S]-[G]") == "a source starts out grounded: S → G"
+  expect refusal("source S\nground G\nopen G\ndiagram\n[S]-[G]") == "accepted"
+}
+
 test "a damaged model is read or refused" (at: u16, typed: Text) {
   text = samples.riverside_text
   cut = at % text.size

@@ -1,6 +1,6 @@
 // Works out what's live, dead, isolated or grounded.
 import ./circuit { Circuit, Id, Positions }
-import ./paths { End, Route, are_joined, is_path }
+import ./paths { are_joined }
 
 pub table Condition | label: Str               | is_isolated: Bool | is_grounded: Bool {
   live              | "live"                   | false             | false

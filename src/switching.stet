@@ -1,0 +1,67 @@
+// Carries out one step. This is the only place where a rehearsal moves a switch.
+import ./circuit { Circuit, Id, Position, Positions }
+import ./paths { are_joined, is_path }
+
+pub data Step { switch: Id, to: Position }
+
+pub fn Step.opposite(self) -> Step { Step { switch: @switch, to: @to.opposite() } }
+
+// Each stuck breaker, with the position that it can move into but can't leave.
+pub type Stuck = Map<Id, Position>
+
+pub type Outcome =
+  | done
+  | already_there
+  | stuck
+  | stopped(List<Id>)  // with the path from a source to ground that the step would have made
+
+pub spec fn is_faulted(circuit: Circuit, positions: Positions) -> Bool {
+  are_joined(circuit, positions.open, :kind(:source), :kind(:ground))
+}
+
+// Returns a closed path from a source to ground.
+pub fn fault(circuit: Circuit, positions: Positions) -> List<Id>? {
+  paths.find(circuit, positions.open, :kind(:source), :kind(:ground))
+}
+
+pub fn carry_out(circuit: Circuit, edit positions: Positions, stuck: Stuck, step: Step) -> Outcome {
+  // A source is never connected to ground.
+  claim if is_faulted(circuit, positions) { is_faulted(circuit, old positions) }
+
+  // A step is stopped only for a real path, and that's the one that's returned.
+  claim if result is :stopped(path) {
+    is_path(circuit, after(old positions, step).open, :kind(:source), :kind(:ground), path)
+  }
+
+  // Nothing else keeps a step from being done, unless its switch is in place or stuck.
+  claim (result is :already_there) == ((old positions).at(step.switch) == step.to)
+  claim if result is :stuck { stuck.get(step.switch) == step.to.opposite() }
+  claim identical(
+    positions,
+    if result is :done { after(old positions, step) } else { old positions },
+  )
+
+  // A stuck breaker never leaves the position that it's stuck in.
+  claim every breaker, position in stuck {
+    if (old positions).at(breaker) == position { positions.at(breaker) == position }
+  }
+
+  from = positions.at(step.switch)
+  if from == step.to { return :already_there }
+  if stuck.get(step.switch) == from { return :stuck }
+
+  moved = after(positions, step)
+  if fault(circuit, moved) is some(path) { return :stopped(path) }
+  positions = moved
+  :done
+}
+
+// Where the switches would stand if nothing prevented the step.
+pub fn after(take positions: Positions, step: Step) -> Positions {
+  claim every id: Id {
+    result.at(id) == if id == step.switch { step.to } else { (old positions).at(id) }
+  }
+
+  positions.set(step.switch, step.to)
+  positions
+}
