@@ -3,8 +3,11 @@ import ./circuit { Id, Positions }
 import ./model { Model }
 
 pub const riverside_text: Str = embed "../examples/riverside.model"
+const hilltop_text: Str = embed "../examples/hilltop.model"
 
 pub fn riverside() -> Model { model.read(riverside_text) }
+
+pub fn hilltop() -> Model { model.read(hilltop_text) }
 
 pub fn id(station: Model, name: Str) -> Id { station.ids.get(name) else panic("no such name") }
 

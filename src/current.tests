@@ -1,0 +1,66 @@
+import ./circuit { Kind, Part }
+import ./model { Model }
+import ./samples { hilltop, id, names, riverside, switched }
+
+fn current(station: Model, name: Str, toggled: Str) -> Text? {
+  names(station, try through(station.circuit, switched(station, toggled), id(station, name)))
+}
+
+test "a switch that feeds a customer carries current, until a breaker stops it" {
+  expect current(riverside(), "D2", "F1") == "North L1 D1 CB1 T1 CB2 D2 BusA F2 School"
+  expect current(riverside(), "D2", each("CB2", "CB1", "F1 F2", "TIE CB2")) is none
+}
+
+test "feeds in parallel both carry current" {
+  expect current(riverside(), "D2", "TIE") is not none
+  expect current(riverside(), "D2", "TIE F1 F2 F3 F4")
+    == "North L1 D1 CB1 T1 CB2 D2 BusA D5 TIE D6 BusB D4 CB4 T2 CB3 D3 L2 South"
+}
+
+test "a feeder can change buses while the coupler bypasses its switches" {
+  expect current(hilltop(), each("M2", "R2"), "COUPLER R2") is none
+  expect current(hilltop(), "M2", "R2") == "Grid L1 IN M1 Main M2 F1 Foundry"
+}
+
+// Tries every way of growing `path` at either end.
+fn can_carry(circuit: Circuit, positions: Positions, path: List<Id>) -> Bool {
+  is_fed = circuit.kind(path[0]) is :source
+  last = path[path.size - 1]
+  if is_fed and circuit.kind(last) is :source | :customer { return true }
+  circuit.parts[if is_fed { last } else { path[0] }].neighbors.any(next => {
+    step: List<Id> = [next]
+    positions.at(next) is :closed
+      and not path.has(next)
+      and can_carry(circuit, positions, if is_fed { path + step } else { step + path })
+  })
+}
+
+type Other = Int where 1 <= it < 8
+type Role = source | customer | bus
+
+test "it agrees with trying every path" (
+  roles: [Role; 5],
+  wires: List<(Other, Other)>,
+  open: Other?,
+) {
+  // Part 0 is the switch. It has a line on each side, so nothing can bypass it.
+  kinds = [Kind.isolator, Kind.line, Kind.line]
+    + roles.map(role => Kind.from_name(role.name) else panic("a role is a kind"))
+  var circuit = Circuit { parts: kinds.map(kind => Part { kind, name: "" }) }
+  sides: List<(Id, Id)> = [(0, 1), (0, 2)]
+  for (one, other) in sides + wires.map(((a, b)) => (Id(a), Id(b))) {
+    circuit.parts[one].neighbors.push_unique(other)
+    circuit.parts[other].neighbors.push_unique(one)
+  }
+
+  var positions = Positions {}
+  if open is some(part) { positions.set(part, :open) }
+
+  found = through(circuit, positions, 0)
+  expect (found is not none) == can_carry(circuit, positions, [0])
+  path = found else return
+  expect path.has(0) and Set.of(path).size == path.size and not positions.open.has_any(Set.of(path))
+  expect circuit.kind(path[0]) is :source
+    and circuit.kind(path[path.size - 1]) is :source | :customer
+  for at in 1..path.size { expect circuit.parts[path[at - 1]].neighbors.has(path[at]) }
+}
