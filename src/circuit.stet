@@ -36,6 +36,10 @@ pub table Position | verb: Str {
   closed           | "close"
 }
 
+pub fn Position.from_verb(word: Str) -> Position? {
+  Position.all.first_where(each => each.verb == word)
+}
+
 pub fn Position.opposite(self) -> Position {
   if self is :open { :closed } else { :open }
 }

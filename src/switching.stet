@@ -6,6 +6,8 @@ pub data Step { switch: Id, to: Position }
 
 pub fn Step.opposite(self) -> Step { Step { switch: @switch, to: @to.opposite() } }
 
+pub fn Step.describe(self, circuit: Circuit) -> Text { "{@to.verb} {circuit.name(@switch)}" }
+
 // Each stuck breaker, with the position that it can move into but can't leave.
 pub type Stuck = Map<Id, Position>
 

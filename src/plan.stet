@@ -1,0 +1,55 @@
+// A trainee's written plan. It keeps every line as it was written, so that it can be saved again.
+import ./circuit { Position }
+import ./mistake
+import ./model { Model }
+import ./statement { Statement }
+import ./switching { Step }
+
+pub type Content =
+  | step(Step)
+  | divider  // the line `return`, between the outage and the return to service
+  | remark   // a comment or a blank line
+
+pub data Line { text: Text, content: Content }
+
+pub data Plan { lines: List<Line> }
+
+pub fn read(model: Model, text: Str) -> Plan {
+  var plan = Plan { lines: [] }
+  for each in statement.split(text) {
+    content = read_content(model, each)
+    if content is :divider and plan.has_return() {
+      fail mistake.at(each.line, "the plan already has a return")
+    }
+
+    plan.lines.push(Line { text: each.text, content })
+  }
+
+  plan
+}
+
+fn read_content(model: Model, statement: Statement) -> Content {
+  match statement.words {
+    [] => :remark
+    ["return"] => :divider
+    [verb, name] if Position.from_verb(verb) is some(to) =>
+      :step(Step { switch: model.find_switch(name, statement.line), to })
+    else => fail mistake.at(statement.line, "expected open SWITCH, close SWITCH or return")
+  }
+}
+
+pub fn Plan.has_return(self) -> Bool { @lines.any(line => line.content is :divider) }
+
+// If the trainee wrote no return to service, adds one that undoes each step, from last to first.
+pub fn Plan.with_return(self, model: Model) -> Plan {
+  claim result.lines.size >= @lines.size and result.lines[..@lines.size] == @lines
+
+  if @has_return() { return self }
+  undone = @lines.reversed().filter_map(line => undoing(model, line))
+  Plan { lines: @lines + [Line { text: "return", content: :divider }] + undone }
+}
+
+fn undoing(model: Model, line: Line) -> Line? {
+  :step(step) = line.content else return none
+  Line { text: step.opposite().describe(model.circuit), content: :step(step.opposite()) }
+}
