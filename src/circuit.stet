@@ -26,6 +26,21 @@ pub fn Circuit.kind(self, id: Id) -> Kind { @parts[id].kind }
 
 pub fn Circuit.name(self, id: Id) -> Str { @parts[id].name }
 
+pub fn Circuit.all(self, kind: Kind) -> List<Id> {
+  claim every id: Id {
+    result.has(id) == (id < @parts.size and @parts[id].kind == kind)
+  }
+
+  var found = List<Id>()
+  for id, part in @parts {
+    if part.kind == kind { found.push(id) }
+  }
+
+  found
+}
+
+pub fn Circuit.names(self, ids: [Id]) -> Text { ids.map(id => @name(id)).join(", ") }
+
 // Writes a path as the names along it.
 pub fn Circuit.route(self, path: [Id]) -> Text {
   path.filter(id => @kind(id) is not :wire).map(id => @name(id)).join(" → ")

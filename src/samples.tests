@@ -1,8 +1,12 @@
 // Models and helpers that several files of tests share.
 import ./circuit { Id, Positions }
 import ./model { Model }
+import ./plan
+import ./rehearsal
+import ./switching { Stuck }
 
 pub const riverside_text: Str = embed "../examples/riverside.model"
+pub const outage_text: Str = embed "../examples/t1-outage.plan"
 const hilltop_text: Str = embed "../examples/hilltop.model"
 
 pub fn riverside() -> Model { model.read(riverside_text) }
@@ -25,4 +29,23 @@ pub fn switched(station: Model, toggled: Str) -> Positions {
   }
 
   positions
+}
+
+// Rehearses a plan whose lines may be separated by semicolons, and returns all that was noticed.
+pub fn report(station: Model, steps: Str, stuck: Stuck = Map()) -> Text {
+  var lines = List<Text>()
+  for stage in rehearsal.rehearse(station, plan.read(station, steps.replace(";", "\n")), stuck) {
+    label = if stage.point is :step(numbered) { "{numbered.number}" } else { "{stage.point}" }
+    for (change, ids) in [("lost", stage.supply.lost), ("restored", stage.supply.restored)] {
+      if not ids.is_empty() { lines.push("{label}: {change} {names(station, ids)}") }
+    }
+
+    for found in stage.findings {
+      lines.push(
+        "{label}: {found.problem.describe(station.circuit)} {names(station, found.path)}".trim()
+      )
+    }
+  }
+
+  lines.join("\n")
 }

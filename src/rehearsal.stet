@@ -1,0 +1,121 @@
+// Takes a whole plan through a model, and records what each step does.
+import ./circuit { Circuit, Positions }
+import ./current
+import ./finding { Finding }
+import ./model { Model }
+import ./plan { Plan }
+import ./supply { Supply, lists_losses }
+import ./switching { Outcome, Step, Stuck, is_faulted }
+
+// `line` is the step's index in `Plan.lines`, and `number` counts the steps from 1.
+pub data Numbered { step: Step, line: Size, number: Int }
+
+pub type Point =
+  | start
+  | step(Numbered)
+  | work  // after the outage, and before the return to service
+  | finish
+
+// How things stand once the rehearsal has passed a point.
+pub data Stage { point: Point, positions: Positions, supply: Supply, findings: List<Finding> }
+
+pub fn rehearse(model: Model, plan: Plan, stuck: Stuck) -> List<Stage> {
+  claim result.size > 0
+  claim each_follows(model, stuck, result)
+  claim if not is_faulted(model.circuit, model.normal) {
+    every stage in result { not is_faulted(model.circuit, stage.positions) }
+  }
+
+  var stages = List<Stage>(), positions = model.normal
+  for point in points(plan.with_return(model)) {
+    invariant each_follows(model, stuck, stages)
+    invariant identical(positions, positions_before(model, stages, stages.size))
+
+    stage = advance(model, stuck, positions, point)
+    positions = stage.positions
+    stages.push(stage)
+  }
+
+  stages
+}
+
+// A plan passes if this is 0.
+pub fn count_findings(stages: [Stage]) -> Int { stages.sum(stage => stage.findings.size) }
+
+spec fn each_follows(model: Model, stuck: Stuck, stages: [Stage]) -> Bool {
+  every at in 0..stages.size {
+    follows(model.circuit, stuck, positions_before(model, stages, at), stages[at])
+  }
+}
+
+spec fn positions_before(model: Model, stages: [Stage], at: Int) -> Positions {
+  if 0 < at <= stages.size { stages[at - 1].positions } else { model.normal }
+}
+
+// Whether the stage lists just the customers that it cut off, moved no switch but that of its own
+// step, and freed no stuck breaker.
+spec fn follows(circuit: Circuit, stuck: Stuck, before: Positions, stage: Stage) -> Bool {
+  lists_losses(circuit, before, stage.positions, stage.supply.lost)
+    and every id in 0..circuit.parts.size {
+      if stage.positions.at(id) != before.at(id) {
+        stage.point is :step(numbered)
+          and numbered.step.switch == id
+          and stuck.get(id) != before.at(id)
+      }
+    }
+}
+
+fn points(plan: Plan) -> List<Point> {
+  var found: List<Point> = [:start], number = 0
+  for line, written in plan.lines {
+    match written.content {
+      :step(step) => {
+        number += 1
+        found.push(:step(Numbered { step, line, number }))
+      }
+      :divider => found.push(:work)
+      :remark => {}
+    }
+  }
+
+  found + [:finish]
+}
+
+fn advance(model: Model, stuck: Stuck, before: Positions, point: Point) -> Stage {
+  claim follows(model.circuit, stuck, before, result)
+  claim if is_faulted(model.circuit, result.positions) { is_faulted(model.circuit, before) }
+
+  var positions = before
+  findings: List<Finding> = match point {
+    :start | :work => []
+    :step(numbered) => {
+      outcome = switching.carry_out(model.circuit, edit positions, stuck, numbered.step)
+      judge_step(model, positions, numbered.step, outcome)
+    }
+    :finish => judge_finish(model, positions)
+  }
+
+  Stage { point, supply: supply.compare(model.circuit, before, positions), positions, findings }
+}
+
+fn judge_step(model: Model, after: Positions, step: Step, outcome: Outcome) -> List<Finding> {
+  match outcome {
+    :stopped(path) => [Finding { problem: :stopped, path }]
+    :stuck => [Finding { problem: :stuck(step) }]
+    :already_there => [Finding { problem: :already_there(step) }]
+    :done => judge_load(model.circuit, after, step)
+  }
+}
+
+fn judge_load(circuit: Circuit, after: Positions, step: Step) -> List<Finding> {
+  if circuit.kind(step.switch) is not :isolator { return [] }
+  while_closed = switching.after(after, Step { ..step, to: :closed })
+  path = current.through(circuit, while_closed, step.switch) else return []
+  [Finding { problem: :under_load(step), path }]
+}
+
+fn judge_finish(model: Model, positions: Positions) -> List<Finding> {
+  either = positions.open.union(model.normal.open).keys().sorted()
+  misplaced = either.filter(id => positions.at(id) != model.normal.at(id))
+  if misplaced.is_empty() { [] } else { [Finding { problem: :not_normal(misplaced) }] }
+}

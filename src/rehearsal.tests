@@ -1,0 +1,49 @@
+import ./circuit { Position }
+import ./samples { id, report, riverside }
+
+test "the sample plan passes, and so does its return" {
+  expect report(riverside(), samples.outage_text) == ""
+  stages = rehearse(riverside(), plan.read(riverside(), samples.outage_text), Map())
+  expect stages.size == 17 and stages[8].point is :work and count_findings(stages) == 0
+}
+
+test "customers are listed at the step that cuts them off, and not again" {
+  expect report(riverside(), "open F2; open CB2; open CB1; close TIE") == """
+    1: lost School
+    2: lost Hospital
+    4: restored Hospital
+    5: lost Hospital
+    7: restored Hospital
+    8: restored School
+    """
+}
+
+test "a stopped step isn't done, and the rehearsal goes on" {
+  expect report(riverside(), "close G1") == """
+    1: STOPPED: this would connect a source to ground. North L1 D1 CB1 G1
+    2: G1 is already open.
+    """
+}
+
+test "an isolating switch can neither break load nor pick it up" {
+  expect report(riverside(), "open D4") == """
+    1: lost Mill Village
+    1: D4 is an isolating switch, and can't open under load. South L2 D3 CB3 T2 CB4 D4 BusB F3 Mill
+    2: restored Mill Village
+    2: D4 is an isolating switch, and can't close under load. South L2 D3 CB3 T2 CB4 D4 BusB F3 Mill
+    """
+}
+
+test "a stuck tie leaves the next step to cut customers off" {
+  stuck = Map.of_pairs([(id(riverside(), "TIE"), Position.open)])
+  expect report(riverside(), "close TIE; open CB2; return; close CB2", stuck) == """
+    1: TIE is stuck, and didn't close.
+    2: lost Hospital School
+    3: restored Hospital School
+    """
+}
+
+test "a return to service has to put every switch back" {
+  expect report(riverside(), "close TIE; open CB2; return")
+    == "finish: Not back to normal: CB2, TIE."
+}
