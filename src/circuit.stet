@@ -39,6 +39,9 @@ pub fn Circuit.all(self, kind: Kind) -> List<Id> {
   found
 }
 
+// The parts that can be taken out of service and labeled, which switches can't.
+pub fn Circuit.equipment(self) -> List<Id> { @all(:line) + @all(:transformer) + @all(:bus) }
+
 pub fn Circuit.names(self, ids: [Id]) -> Text { ids.map(id => @name(id)).join(", ") }
 
 // Writes a path as the names along it.

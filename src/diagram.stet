@@ -1,12 +1,14 @@
 // Paints the one-line diagram.
-import extra/tui { Color, Frame, Style }
+import extra/tui { Frame, Style }
 import ./circuit { Id, Kind, Position, Positions }
 import ./drawing { Direction }
 import ./model { Model }
 import ./survey { Condition }
 
-// The substation at one moment.
-pub data Scene { positions: Positions, conditions: List<Condition> }
+// The substation at one moment, and a path to highlight in it.
+pub data Scene { positions: Positions, conditions: List<Condition>, path: Set<Id> = Set() }
+
+pub const path_style = Style { color: :magenta, bold: true }
 
 // The characters for a wire, in the order of `shape`. They differ so that the diagram can be read
 // without its colors.
@@ -17,12 +19,12 @@ table strokes(condition: Condition) -> Str {
   :grounded or :safe => "═║╔╗╚╝╠╣╦╩╬"
 }
 
-pub table color(condition: Condition) -> Color {
-  :live     => :red
-  :dead     => :usual
-  :isolated => :cyan
-  :grounded => :yellow
-  :safe     => :green
+pub table style(condition: Condition) -> Style {
+  :live     => Style { color: :red }
+  :dead     => Style {}
+  :isolated => Style { color: :cyan }
+  :grounded => Style { color: :yellow }
+  :safe     => Style { color: :green }
 }
 
 // Each is as wide as the `[name]` that it replaces.
@@ -41,7 +43,7 @@ pub fn symbol(kind: Kind, position: Position, name: Str) -> Text {
 }
 
 // A short piece of wire, for a legend.
-pub fn swatch(condition: Condition) -> Text { wire(condition, [:left, :right]).repeat(2) }
+pub fn swatch(condition: Condition) -> Text { wire(condition, [:left, :right]) }
 
 pub fn paint(edit frame: Frame, model: Model, scene: Scene) {
   for caption in model.drawing.captions {
@@ -54,13 +56,15 @@ pub fn paint(edit frame: Frame, model: Model, scene: Scene) {
       else => wire(scene.conditions[id], spot.arms)
     }
 
-    frame.put(spot.column, spot.row, text, scene.style(id))
+    frame.put(spot.column, spot.row, text, scene.style_of(id))
   }
 }
 
-fn Scene.style(self, id: Id) -> Style {
+fn Scene.style_of(self, id: Id) -> Style {
+  if @path.has(id) { return Style { ..path_style, reverse: true } }
+
   // An open switch has no color, since its two sides may differ.
-  Style { color: if @positions.at(id) is :open { :usual } else { color(@conditions[id]) } }
+  if @positions.at(id) is :open { Style {} } else { style(@conditions[id]) }
 }
 
 fn wire(condition: Condition, arms: [Direction]) -> Text {

@@ -7,10 +7,11 @@ import ./samples
 fn disk_with_files() -> FakeDisk {
   var disk = FakeDisk.new()
   disk.files["yard.model"] = copy samples.riverside_text.bytes
+  disk.files["outage.plan"] = copy samples.outage_text.bytes
   disk
 }
 
-with Env = FakeEnv { vars: Map(), arguments: ["yard.model"] },
+with Env = FakeEnv { vars: Map(), arguments: ["yard.model", "outage.plan"] },
   Fs, Disk, FileInfo, FileControl = disk_with_files(),
   Log = FakeLog.new(),
   Signals = FakeSignals.new(),
@@ -50,4 +51,11 @@ test "a mistake in the model is reported with its file and line" {
   Fs.files["yard.model"] = copy "diagram\n[Grid]-".bytes
   expect main() == 1
   expect Log.lines == ["rehearse: yard.model: line 2: the wire in column 7 has a loose end"]
+}
+
+test "so is a mistake in the plan" {
+  run_as_written()
+  Fs.files["outage.plan"] = copy "open CB9".bytes
+  expect main() == 1
+  expect Log.lines == ["rehearse: outage.plan: line 1: the model has nothing named CB9"]
 }

@@ -53,3 +53,6 @@ fn undoing(model: Model, line: Line) -> Line? {
   :step(step) = line.content else return none
   Line { text: step.opposite().describe(model.circuit), content: :step(step.opposite()) }
 }
+
+// Returns the comment beside a step. The steps that `with_return` would add have none.
+pub fn Plan.comment(self, line: Size) -> Str? { (try @lines.get(line)).text.cut('#').1 }

@@ -1,20 +1,124 @@
-// What the screen shows, and what each key does.
+// What the screen shows.
 import extra/term_ui as ui
+import extra/tui { Run, Style }
+import ./app { App }
+import ./circuit { Circuit, Id }
 import ./diagram { Scene }
-import ./model { Model }
-import ./survey
+import ./keys
+import ./rehearsal { Point, Stage }
+import ./survey { Condition }
 
-pub fn show(model: Model) {
-  scene = Scene {
-    positions: model.normal,
-    conditions: survey.conditions(model.circuit, model.normal),
-  }
+const alarm = Style { color: :red, bold: true }
+const warning = Style { color: :yellow, bold: true }
+const success = Style { color: :green }
+const muted = Style { dim: true }
 
-  ui.panel(
-    "Diagram",
-    height: :fill,
-    () => ui.canvas((edit frame) => diagram.paint(edit frame, model, scene)),
-  )
-  if ui.is_pressed(:char('q'), help: "quit") { ui.quit() }
+pub fn show(edit app: App) {
+  positions = app.stage().positions
+  conditions = survey.conditions(app.model.circuit, positions)
+  scene = Scene { positions, conditions, path: Set.of(app.traced_path()) }
+
+  heading(app)
+  ui.with_size((_, rows) => {
+    diagram_panel(app, scene, max_height: rows * 3 / 5)
+    ui.row(height: :fill, () => {
+      plan_panel(edit app)
+      stage_panel(app, conditions)
+    })
+  })
+
+  keys.handle(edit app)
   ui.key_help()
+}
+
+fn heading(app: App) {
+  problems = rehearsal.count_findings(app.stages.value)
+  ui.row(gap: 1, padding: (1, 0), () => {
+    ui.label(app.model.title, style: Style { bold: true }, width: :fill)
+    if problems == 0 {
+      ui.label("✓ The plan passes", style: success)
+    } else {
+      ui.label("✗ {problems.with_noun("problem", "problems")}", style: alarm)
+    }
+  })
+}
+
+fn diagram_panel(app: App, scene: Scene, max_height: Size) {
+  legend_and_border = 4
+  height = Size(min(app.model.drawing.rows + legend_and_border, max_height))
+  ui.panel("Diagram", height: :fixed(height), () => {
+    ui.canvas((edit frame) => diagram.paint(edit frame, app.model.value, scene))
+    ui.styled_text(Condition.all.map(legend_entry), wraps: false)
+    ui.label(
+      "closed/open: ■□ breaker  ●○ isolating  ▼▽ grounding   (source)  ⌂ customer",
+      style: muted,
+    )
+  })
+}
+
+fn legend_entry(condition: Condition) -> Run {
+  Run { text: "{diagram.swatch(condition)} {condition.label}  ", style: diagram.style(condition) }
+}
+
+fn plan_panel(edit app: App) {
+  ui.panel("Plan", width: :percent(32), () => {
+    stages = app.stages.value
+    chosen = ui.list("plan", stages.size, app.selected, index => {
+      title = Run { text: title_of(app.model.circuit, stages[index].point) }
+      ui.styled_text([verdict(stages[index]), title], wraps: false)
+    })
+
+    app.select(chosen)
+  })
+}
+
+fn verdict(stage: Stage) -> Run {
+  if not stage.findings.is_empty() { return Run { text: "✗ ", style: alarm } }
+  if not stage.supply.lost.is_empty() { return Run { text: "! ", style: warning } }
+  Run { text: "✓ ", style: success }
+}
+
+fn title_of(circuit: Circuit, point: Point) -> Text {
+  match point {
+    :start => "Normal service"
+    :step(numbered) => "{numbered.number}. {numbered.step.describe(circuit)}"
+    :work => "Work, then return"
+    :finish => "Back in service"
+  }
+}
+
+fn stage_panel(app: App, conditions: [Condition]) {
+  circuit = app.model.circuit
+  stage = app.stage()
+  ui.panel(
+    title_of(circuit, stage.point),
+    width: :fill,
+    () => ui.scroll("stage {app.selected}", () => {
+      names_line(circuit, "Loses supply", stage.supply.lost, warning)
+      for index, found in stage.findings {
+        ui.text(found.problem.describe(circuit), style: alarm)
+        if found.path.is_empty() { continue }
+        ui.text(
+          circuit.route(found.path),
+          style: if index == app.traced { diagram.path_style } else { muted },
+        )
+      }
+
+      names_line(circuit, "Supply restored", stage.supply.restored, success)
+      names_line(circuit, "Still without supply", stage.supply.still_off, Style {})
+      for condition in Condition.all {
+        if condition is :live { continue }
+        ids = circuit.equipment().filter(id => conditions[id] == condition)
+        names_line(circuit, "Now {condition.label}", ids, diagram.style(condition))
+      }
+
+      if stage.point is :step(numbered) and app.plan.comment(numbered.line) is some(comment) {
+        ui.text("#{comment}", style: muted)
+      }
+    }),
+  )
+}
+
+fn names_line(circuit: Circuit, caption: Str, ids: [Id], style: Style) {
+  if not ids.is_empty() { ui.text("{caption}: {circuit.names(ids)}", style: style) }
 }

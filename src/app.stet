@@ -1,0 +1,51 @@
+// The state of the interface, and what a trainee can do to it.
+import ./circuit { Id }
+import ./model { Model }
+import ./plan { Plan }
+import ./rehearsal { Stage }
+
+// The large fields are Frozen, since the event loop copies an App for every key.
+pub type App {
+  pub readonly model: Frozen<Model>,
+  pub readonly plan: Plan,
+  pub readonly stages: Frozen<List<Stage>>,
+  pub readonly selected: Size = 0,  // in `stages`
+  pub readonly traced: Size = 0,    // the finding of that stage whose path is highlighted
+}
+
+pub fn App.new(take model: Model, take plan: Plan) -> App {
+  stages = Frozen.of(rehearsal.rehearse(model, plan, Map()))
+  App { model: Frozen.of(model), plan, stages }
+}
+
+pub fn App.stage(self) -> read Stage { @stages.value[@selected] }
+
+pub fn App.select(edit self, index: Int) {
+  if index == @selected or not 0 <= index < @stages.value.size { return }
+  (@selected, @traced) = (index, 0)
+}
+
+// Goes to the next stage that has a finding or cuts a customer off, starting over after the last.
+pub fn App.select_next_problem(edit self) {
+  count = @stages.value.size
+  for ahead in 1..count {
+    index = (@selected + ahead) % count
+    stage = @stages.value[index]
+    if stage.findings.is_empty() and stage.supply.lost.is_empty() { continue }
+    @select(index)
+    return
+  }
+}
+
+pub fn App.select_work(edit self) {
+  @select(
+    @stages.value.find_where(stage => stage.point is :work)
+      else panic("every rehearsal has a return")
+  )
+}
+
+pub fn App.traced_path(self) -> List<Id> { @stage().findings.get(@traced)?.path else [] }
+
+pub fn App.trace_next(edit self) {
+  @traced = if @traced + 1 < @stage().findings.size { @traced + 1 } else { 0 }
+}

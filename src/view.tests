@@ -1,0 +1,69 @@
+// A Session runs the view with no terminal.
+import extra/tui { Frame }
+import ./model
+import ./plan
+import ./samples
+
+type Desk { app: App, session: ui.Session }
+
+fn Desk.new(steps: Str, model_text: Str = samples.riverside_text) -> Desk {
+  station = model.read(model_text)
+  written = plan.read(station, steps.replace(";", "\n"))
+  Desk { app: App(station, written), session: ui.Session.new((80, 24)) }
+}
+
+fn Desk.frame(edit self) -> Frame {
+  @session.render((edit provider) => with ui.View = edit provider { show(edit @app) })
+}
+
+// Returns the screen after these keys.
+fn Desk.press(edit self, typed: Str) -> ignorable Text {
+  @session.send_keys(typed)
+  @frame().text()
+}
+
+test "each step redraws the diagram, and says what's out of service" {
+  var desk = Desk(samples.outage_text)
+  expect desk.press("k").contains("□ TIE")
+  expect desk.press(" ").contains("■ TIE")
+  expect desk.press("\x1b[B").contains("# and now all of it")
+  expect desk.press("j").contains("Now dead: T1")
+  expect desk.press("jj").contains("Now isolated: T1")
+  expect desk.press("r").contains("Now isolated and grounded: T1")
+  expect desk.press("\x1b[Fj").contains("The plan passes") and desk.app.stage().point is :finish
+}
+
+test "a stopped step shows its path, in words and on the diagram" {
+  var desk = Desk("close G1")
+  screen = desk.press("n")
+  expect screen.contains("STOPPED") and screen.contains("North → L1 → D1 → CB1 → G1")
+  expect screen.contains("✗ 2 problems")
+  highlighted = ui.highlighted_text(desk.frame())
+  expect highlighted.contains("(North)━[L1]━● D1━■ CB1━┳") and highlighted.contains("▽ G1")
+  expect not highlighted.contains("T1")
+}
+
+test "customers are named when they lose supply, and until it's restored" {
+  var desk = Desk("open F3; open F4")
+  expect desk.press("n").contains("Loses supply: Mill")
+  expect desk.press("n").contains("Still without supply: Mill")
+  expect desk.press("n").contains("Loses supply: Mill")
+  expect desk.press("rj").contains("Supply restored: Village")
+}
+
+test "any keys, on a screen of any size, leave a stage selected" (
+  choices: [u8; 12],
+  columns: u8,
+  rows: u8,
+) {
+  var desk = Desk("open D2; close G1; open CB1")
+  desk.session.resize((columns / 2, rows / 6))
+  for choice in choices {
+    _ = desk.frame()
+    events = desk.session.active_events()
+    desk.session.send_event(events[choice % events.size])
+  }
+
+  _ = desk.frame()
+  expect desk.app.selected < desk.app.stages.value.size
+}
