@@ -10,6 +10,10 @@ customer    Foundry
 
 open COUPLER R1 R2 GM GR
 
+rule isolate and ground Main for work
+rule keep Foundry supplied
+rule isolate before grounding
+
 diagram
             [GM]-+---[Main]---+--------------+
                  |            [M3]           |

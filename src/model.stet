@@ -1,7 +1,10 @@
-// Reads an instructor's model: what each name is, how the switches normally stand, and the diagram.
+// Reads an instructor's model: its names, the switches' normal positions, the rules and the
+// diagram.
 import ./circuit { Circuit, Id, Kind, Part, Positions }
 import ./drawing { Drawing }
 import ./mistake { Mistake }
+import ./rule_reader
+import ./rules { Rules }
 import ./statement { Statement }
 import ./switching
 
@@ -11,6 +14,7 @@ pub data Model {
   circuit: Circuit = Circuit { parts: [] },
   ids: Map<Text, Id> = Map(),  // by name
   normal: Positions = Positions {},
+  rules: Rules = Rules {},
 }
 
 data Declaration { kind: Kind, line: Int }
@@ -114,6 +118,7 @@ fn Model.apply(edit self, statement: Statement) {
     [] => {}
     ["title", ..] => @title = words[1..].join(" ")
     ["open", ..] => for name in words[1..] { @normal.set(@find_switch(name, line), :open) }
+    ["rule", ..] => rule_reader.add(edit self, words[1..], line)
     else => fail mistake.at(line, "a line of a model can't begin with {words[0]}")
   }
 }

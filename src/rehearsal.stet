@@ -1,7 +1,7 @@
 // Takes a whole plan through a model, and records what each step does.
 import ./circuit { Circuit, Positions }
 import ./current
-import ./finding { Finding }
+import ./finding { Finding, Problem }
 import ./model { Model }
 import ./plan { Plan }
 import ./supply { Supply, lists_losses }
@@ -17,7 +17,13 @@ pub type Point =
   | finish
 
 // How things stand once the rehearsal has passed a point.
-pub data Stage { point: Point, positions: Positions, supply: Supply, findings: List<Finding> }
+pub data Stage {
+  point: Point,
+  positions: Positions,
+  supply: Supply,
+  findings: List<Finding>,  // the problems that began here
+  standing: Set<Problem>,   // the rules that these positions break, whichever step is to blame
+}
 
 pub fn rehearse(model: Model, plan: Plan, stuck: Stuck) -> List<Stage> {
   claim result.size > 0
@@ -31,7 +37,7 @@ pub fn rehearse(model: Model, plan: Plan, stuck: Stuck) -> List<Stage> {
     invariant each_follows(model, stuck, stages)
     invariant identical(positions, positions_before(model, stages, stages.size))
 
-    stage = advance(model, stuck, positions, point)
+    stage = advance(model, stuck, positions, stages.last()?.standing else Set(), point)
     positions = stage.positions
     stages.push(stage)
   }
@@ -81,21 +87,37 @@ fn points(plan: Plan) -> List<Point> {
   found + [:finish]
 }
 
-fn advance(model: Model, stuck: Stuck, before: Positions, point: Point) -> Stage {
+// `known` has the rules that were already broken, which aren't blamed on this point.
+fn advance(
+  model: Model,
+  stuck: Stuck,
+  before: Positions,
+  known: Set<Problem>,
+  point: Point,
+) -> Stage {
   claim follows(model.circuit, stuck, before, result)
   claim if is_faulted(model.circuit, result.positions) { is_faulted(model.circuit, before) }
 
   var positions = before
   findings: List<Finding> = match point {
-    :start | :work => []
+    :start => []
+    :work => model.rules.check_work(model.circuit, positions)
     :step(numbered) => {
       outcome = switching.carry_out(model.circuit, edit positions, stuck, numbered.step)
       judge_step(model, positions, numbered.step, outcome)
+        + model.rules.check_step(model.circuit, before, numbered.step)
     }
     :finish => judge_finish(model, positions)
   }
 
-  Stage { point, supply: supply.compare(model.circuit, before, positions), positions, findings }
+  breaches = model.rules.check_positions(model.circuit, before, positions)
+  Stage {
+    point,
+    positions,
+    supply: supply.compare(model.circuit, before, positions),
+    findings: findings + breaches.filter(breach => not known.has(breach.problem)),
+    standing: Set.of(breaches.map(breach => breach.problem)),
+  }
 }
 
 fn judge_step(model: Model, after: Positions, step: Step, outcome: Outcome) -> List<Finding> {

@@ -7,9 +7,13 @@ import ./switching { Stuck }
 
 pub const riverside_text: Str = embed "../examples/riverside.model"
 pub const outage_text: Str = embed "../examples/t1-outage.plan"
+pub const transfer_text: Str = embed "../examples/main-bus.plan"
 const hilltop_text: Str = embed "../examples/hilltop.model"
 
-pub fn riverside() -> Model { model.read(riverside_text) }
+// The Riverside model, with these lines in place of its own rules.
+pub fn riverside(rules: Str = "") -> Model {
+  model.read(rules + "\n" + riverside_text.replace("\nrule", "\n#"))
+}
 
 pub fn hilltop() -> Model { model.read(hilltop_text) }
 

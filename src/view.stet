@@ -88,35 +88,48 @@ fn title_of(circuit: Circuit, point: Point) -> Text {
 }
 
 fn stage_panel(app: App, conditions: [Condition]) {
+  ui.panel(title_of(app.model.circuit, app.stage().point), width: :fill, () => {
+    ui.scroll("stage {app.selected}", () => stage_details(app, conditions))
+  })
+}
+
+fn stage_details(app: App, conditions: [Condition]) {
   circuit = app.model.circuit
   stage = app.stage()
-  ui.panel(
-    title_of(circuit, stage.point),
-    width: :fill,
-    () => ui.scroll("stage {app.selected}", () => {
-      names_line(circuit, "Loses supply", stage.supply.lost, warning)
-      for index, found in stage.findings {
-        ui.text(found.problem.describe(circuit), style: alarm)
-        if found.path.is_empty() { continue }
-        ui.text(
-          circuit.route(found.path),
-          style: if index == app.traced { diagram.path_style } else { muted },
-        )
-      }
+  names_line(circuit, "Loses supply", stage.supply.lost, warning)
+  problem_lines(circuit, stage, app.traced)
+  names_line(circuit, "Supply restored", stage.supply.restored, success)
+  names_line(circuit, "Still without supply", stage.supply.still_off, Style {})
+  equipment_lines(circuit, conditions)
+  match stage.point {
+    :start => for rule in app.model.rules.written { ui.text("Rule: {rule}") }
+    :step(numbered) => if app.plan.comment(numbered.line) is some(comment) {
+      ui.text("#{comment}", style: muted)
+    }
+    :work => {}
+    :finish => if stage.findings.is_empty() { ui.text("Every switch is back to normal.") }
+  }
+}
 
-      names_line(circuit, "Supply restored", stage.supply.restored, success)
-      names_line(circuit, "Still without supply", stage.supply.still_off, Style {})
-      for condition in Condition.all {
-        if condition is :live { continue }
-        ids = circuit.equipment().filter(id => conditions[id] == condition)
-        names_line(circuit, "Now {condition.label}", ids, diagram.style(condition))
-      }
+fn problem_lines(circuit: Circuit, stage: Stage, traced: Size) {
+  for index, found in stage.findings {
+    ui.text(found.problem.describe(circuit), style: alarm)
+    style = if index == traced { diagram.path_style } else { muted }
+    if not found.path.is_empty() { ui.text(circuit.route(found.path), style: style) }
+  }
 
-      if stage.point is :step(numbered) and app.plan.comment(numbered.line) is some(comment) {
-        ui.text("#{comment}", style: muted)
-      }
-    }),
-  )
+  for problem in stage.standing.difference(Set.of(stage.findings.map(found => found.problem))) {
+    ui.text("Still wrong: {problem.describe(circuit)}", style: Style { color: :red })
+  }
+}
+
+fn equipment_lines(circuit: Circuit, conditions: [Condition]) {
+  not_live = circuit.equipment().filter(id => conditions[id] is not :live)
+  if not_live.is_empty() { ui.text("Every line, transformer and bus is live.") }
+  for condition in Condition.all {
+    ids = not_live.filter(id => conditions[id] == condition)
+    names_line(circuit, "Now {condition.label}", ids, diagram.style(condition))
+  }
 }
 
 fn names_line(circuit: Circuit, caption: Str, ids: [Id], style: Style) {

@@ -37,7 +37,7 @@ test "a stopped step shows its path, in words and on the diagram" {
   var desk = Desk("close G1")
   screen = desk.press("n")
   expect screen.contains("STOPPED") and screen.contains("North → L1 → D1 → CB1 → G1")
-  expect screen.contains("✗ 2 problems")
+  expect screen.contains("✗ 3 problems")  // T1 isn't ready for work, and G1 can't be opened again.
   highlighted = ui.highlighted_text(desk.frame())
   expect highlighted.contains("(North)━[L1]━● D1━■ CB1━┳") and highlighted.contains("▽ G1")
   expect not highlighted.contains("T1")
@@ -47,8 +47,26 @@ test "customers are named when they lose supply, and until it's restored" {
   var desk = Desk("open F3; open F4")
   expect desk.press("n").contains("Loses supply: Mill")
   expect desk.press("n").contains("Still without supply: Mill")
+
+  // T1 isn't ready for work.
+  expect desk.press("n").contains("Still without supply: Mill, Village")
   expect desk.press("n").contains("Loses supply: Mill")
   expect desk.press("rj").contains("Supply restored: Village")
+}
+
+test "the rules are shown first, and a broken one stays in view" {
+  var desk = Desk("open F1; close TIE")
+  expect desk.press("").contains("Rule: keep all customers supplied")
+  expect not desk.press("j").contains("Still wrong")
+  expect desk.press("j").contains("Still wrong: Hospital has to stay supplied.")
+}
+
+test "p traces each of a step's paths in turn" {
+  var desk = Desk("open CB2")
+  for (typed, customer) in [("j", "Hospital"), ("p", "School"), ("p", "Hospital")] {
+    desk.press(typed)
+    expect ui.highlighted_text(desk.frame()).contains(customer)
+  }
 }
 
 test "any keys, on a screen of any size, leave a stage selected" (

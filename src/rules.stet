@@ -1,0 +1,99 @@
+// The instructor's rules, and the path behind each way of breaking one.
+import ./circuit { Circuit, Id, Position, Positions }
+import ./finding { Finding }
+import ./paths
+import ./survey
+import ./switching { Step }
+
+// `step` may only be taken while `other` is at `position`.
+pub data Interlock { step: Step, other: Id, position: Position }
+
+// What has to be isolated by the end of the outage.
+pub data Worksite { part: Id, needs_ground: Bool }
+
+pub data Rules {
+  written: List<Text> = [],  // in the instructor's words
+  keep_supplied: Set<Id> = Set(),
+  keep_apart: Set<(Id, Id)> = Set(),
+  isolate_before_grounding: Bool = false,
+  interlocks: List<Interlock> = [],
+  worksites: List<Worksite> = [],
+}
+
+// Checks the rules that hold all through a rehearsal. `before` is only used to find the path that a
+// customer has just lost.
+pub fn Rules.check_positions(
+  self,
+  circuit: Circuit,
+  before: Positions,
+  now: Positions,
+) -> List<Finding> {
+  var findings = List<Finding>()
+  is_live = paths.reached(circuit, now.open, :kind(:source))
+  was_live = paths.reached(circuit, before.open, :kind(:source))
+  for customer in @keep_supplied {
+    if is_live[customer] { continue }
+    path = if was_live[customer] { feed(circuit, before.open, customer) } else { none }
+    findings.push(Finding { problem: :unsupplied(customer), path: path else [] })
+  }
+
+  for (one, other) in @keep_apart {
+    path = paths.find(circuit, now.open, :part(one), :part(other)) else continue
+    findings.push(Finding { problem: :connected(one, other), path })
+  }
+
+  if @isolate_before_grounding {
+    for ground in circuit.all(:ground) {
+      if now.at(ground) is :open { continue }
+      path = exposure(circuit, now, ground) else continue
+      findings.push(Finding { problem: :exposed_ground(ground), path })
+    }
+  }
+
+  findings
+}
+
+pub fn Rules.check_step(self, circuit: Circuit, before: Positions, step: Step) -> List<Finding> {
+  @interlocks
+    .filter(rule => rule.step == step and before.at(rule.other) != rule.position)
+    .map(rule => {
+      wiring = paths.find(circuit, Set(), :part(step.switch), :part(rule.other))
+      Finding { problem: :out_of_order(rule), path: wiring else [] }
+    })
+}
+
+pub fn Rules.check_work(self, circuit: Circuit, positions: Positions) -> List<Finding> {
+  @worksites.filter_map(site => site.check(circuit, positions))
+}
+
+fn Worksite.check(self, circuit: Circuit, positions: Positions) -> Finding? {
+  // An open switch can be safe on one side and live on the other.
+  sides: List<Id> = if circuit.kind(@part).is_switch() {
+    circuit.parts[@part].neighbors
+  } else {
+    [@part]
+  }
+
+  for side in sides {
+    if exposure(circuit, positions, side) is some(path) {
+      return Finding { problem: :not_isolated(@part), path }
+    }
+  }
+
+  is_grounded = paths.reached(circuit, positions.open, :kind(:ground))
+  if @needs_ground and not sides.all(side => is_grounded[side]) {
+    return Finding { problem: :not_grounded(@part) }
+  }
+
+  none
+}
+
+// Returns the path that keeps a part from being isolated: a closed one from a source if there is
+// one, or else one that only breakers hold open.
+fn exposure(circuit: Circuit, positions: Positions, part: Id) -> List<Id>? {
+  feed(circuit, positions.open, part) else feed(circuit, survey.gaps(circuit, positions), part)
+}
+
+fn feed(circuit: Circuit, blocked: Set<Id>, part: Id) -> List<Id>? {
+  paths.find(circuit, blocked, :kind(:source), :part(part))
+}

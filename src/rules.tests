@@ -1,0 +1,70 @@
+import ./model
+import ./samples { report }
+
+fn under(rule: Str, steps: Str) -> Text {
+  report(samples.riverside("rule {rule}"), steps) catch e { e.describe() }
+}
+
+test "the sample plans keep their instructors' rules" {
+  expect report(model.read(samples.riverside_text), samples.outage_text) == ""
+  expect report(samples.hilltop(), samples.transfer_text) == ""
+}
+
+test "a protected customer's lost feed is shown once" {
+  expect under("keep School supplied", "open CB2; open CB1") == """
+    1: lost Hospital School
+    1: School has to stay supplied. North L1 D1 CB1 T1 CB2 D2 BusA F2 School
+    4: restored Hospital School
+    """
+}
+
+test "sources that have to stay apart are caught each time that they're joined" {
+  path = "North L1 D1 CB1 T1 CB2 D2 BusA D5 TIE D6 BusB D4 CB4 T2 CB3 D3 L2 South"
+  expect under("never connect North to South", "close TIE; open CB2") == """
+    1: North must never be connected to South. {path}
+    3: North must never be connected to South. {path}
+    """
+}
+
+test "a ground can't go on before the isolation, or come off after it" {
+  rule = "isolate before grounding"
+  expect under(rule, "close TIE; open CB2; open CB1; open D2; close G1; open D1") == """
+    5: G1 grounds equipment that isn't isolated. North L1 D1 CB1 G1
+    7: G1 grounds equipment that isn't isolated. North L1 D1 CB1 G1
+    """
+}
+
+test "an interlock catches steps in the wrong order" {
+  expect under("open CB1 only when CB2 is open", "close TIE; open CB1")
+    == "2: Wrong order: CB2 has to be open before you open CB1. CB1 T1 CB2"
+  expect under("move CB1 only when CB2 is open", "close TIE; open CB1").lines().size == 2
+  expect under("move CB1 only when CB2 is open", "close TIE; open CB2; open CB1") == ""
+}
+
+test "work needs isolation, and a ground if the rule says so" {
+  dead = "close TIE; open CB2; open CB1; open D2"
+  expect under("isolate T1 for work", dead)
+    == "work: T1 isn't isolated for the work. North L1 D1 CB1 T1"
+  expect under("isolate T1 for work", "{dead}; open D1") == ""
+  expect under("isolate and ground T1 for work", "{dead}; open D1")
+    == "work: T1 isn't grounded for the work."
+}
+
+test "work on a switch needs both of its sides isolated" {
+  expect under("isolate TIE for work", "open D5; open D6") == ""
+  expect under("isolate D5 for work", "open D5; open D6")
+    == "work: D5 isn't isolated for the work. North L1 D1 CB1 T1 CB2 D2 BusA"
+}
+
+test "a rule that normal service breaks is reported at the start" {
+  expect under("never connect North to L1", "")
+    == "start: North must never be connected to L1. North L1"
+}
+
+test "a rule that isn't understood is refused" {
+  expect under("keep T1 supplied", "") == "line 1: T1 isn't a customer"
+  expect under("trip CB1 only when CB2 is open", "")
+    == "line 1: expected open, close or move, not trip"
+  expect under("open CB1 only when CB2 is off", "") == "line 1: expected open or closed, not off"
+  expect under("be careful", "").starts_with("line 1: there's no such rule")
+}
