@@ -1,7 +1,7 @@
 // The state of the interface, and what a trainee can do to it.
 import ./circuit { Id }
 import ./model { Model }
-import ./plan { Plan }
+import ./plan { Plan, Way }
 import ./rehearsal { Stage }
 
 // The large fields are Frozen, since the event loop copies an App for every key.
@@ -11,7 +11,11 @@ pub type App {
   pub readonly stages: Frozen<List<Stage>>,
   pub readonly selected: Size = 0,  // in `stages`
   pub readonly traced: Size = 0,    // the finding of that stage whose path is highlighted
+  history: List<Version> = [],
 }
+
+// What undo goes back to.
+data Version { plan: Frozen<Plan>, selected: Size }
 
 pub fn App.new(take model: Model, take plan: Plan) -> App {
   stages = Frozen.of(rehearsal.rehearse(model, plan, Map()))
@@ -48,4 +52,29 @@ pub fn App.traced_path(self) -> List<Id> { @stage().findings.get(@traced)?.path 
 
 pub fn App.trace_next(edit self) {
   @traced = if @traced + 1 < @stage().findings.size { @traced + 1 } else { 0 }
+}
+
+// Moves the selected step by one row, and keeps it selected.
+pub fn App.move_step(edit self, way: Way) {
+  :step(numbered) = @stage().point else return
+  var moved = @plan
+  if not moved.move_step(@model.value, numbered.line, way) { return }
+  @revise(moved)
+  @select(if way is :earlier { @selected - 1 } else { @selected + 1 })
+}
+
+pub fn App.undo(edit self) {
+  version = @history.pop() else return
+  (@plan, @selected) = (version.plan.value, version.selected)
+  @rehearse()
+}
+
+fn App.revise(edit self, take plan: Plan) {
+  @history.push(Version { plan: Frozen.of(replace(edit @plan, plan)), selected: @selected })
+  @rehearse()
+}
+
+fn App.rehearse(edit self) {
+  @stages = Frozen.of(rehearsal.rehearse(@model.value, @plan, Map()))
+  @traced = 0
 }

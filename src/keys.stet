@@ -12,5 +12,8 @@ pub fn handle(edit app: App) {
     app.trace_next()
   }
 
+  if ui.is_pressed(:char('['), help: "earlier") { app.move_step(:earlier) }
+  if ui.is_pressed(:char(']'), help: "later") { app.move_step(:later) }
+  if ui.is_pressed(:char('u'), help: "undo") { app.undo() }
   if ui.is_pressed(:char('q'), help: "quit") { ui.quit() }
 }

@@ -56,3 +56,29 @@ fn undoing(model: Model, line: Line) -> Line? {
 
 // Returns the comment beside a step. The steps that `with_return` would add have none.
 pub fn Plan.comment(self, line: Size) -> Str? { (try @lines.get(line)).text.cut('#').1 }
+
+pub type Way = earlier | later
+
+// Swaps the step on `line` with the nearest line that isn't a remark, and returns whether there was
+// one. So a step can cross into the return to service, or out of it. A comment beside a step goes
+// with it, and one on a line of its own stays where it is.
+//
+// `line` may be one that `with_return` adds. A move that changes those writes them into the plan.
+pub fn Plan.move_step(edit self, model: Model, line: Size, way: Way) -> Bool {
+  // No line is lost, changed or doubled.
+  claim is_permutation(@lines, old @lines)
+    or is_permutation(@lines, (old self).with_return(model).lines)
+
+  whole = @with_return(model)
+  other = whole.neighbor(line, way) else return false
+  if max(line, other) >= @lines.size { self = whole }
+  @lines.swap(line, other)
+  true
+}
+
+fn Plan.neighbor(self, line: Size, way: Way) -> Size? {
+  match way {
+    :earlier => @lines[..line].find_last_where(other => other.content is not :remark)
+    :later => line + 1 + (try @lines[line + 1..].find_where(other => other.content is not :remark))
+  }
+}

@@ -28,3 +28,20 @@ test "a mistake is refused, with its line" {
   expect completed(each("trip CB1", "open CB1 CB2", "open"))
     == "line 1: expected open SWITCH, close SWITCH or return"
 }
+
+fn moved(text: Str, line: Size, way: Way) -> Text? {
+  var plan = read(riverside(), text.replace(";", "\n"))
+  if not plan.move_step(riverside(), line, way) { return none }
+  plan.lines.map(each => each.text).join(";")
+}
+
+test "a step takes its own comment along, and passes the others" {
+  expect moved("open F1 # a;# b;open F2", 0, :later) == "open F2;# b;open F1 # a"
+  expect moved("# a;open F1", 1, :earlier) is none
+  expect moved("open F1", 2, :later) is none
+}
+
+test "changing a return that wasn't written writes it" {
+  expect moved("open F1;open F2", 3, :later) == "open F1;open F2;return;close F1;close F2"
+  expect moved("open F1", 0, :later) == "return;open F1;close F1"
+}

@@ -69,6 +69,16 @@ test "p traces each of a step's paths in turn" {
   }
 }
 
+test "moving a step mends the plan and its return, and can be undone" {
+  var desk = Desk("close TIE; open D2; open CB2; open CB1; open D1; close G1")
+  expect desk.press("n").contains("✗ 2. open D2")
+  var screen = desk.press("]")
+  expect screen.contains("The plan passes") and screen.contains("╭ 3. open D2")
+  expect desk.press("[[[[").contains("╭ 1. open D2")
+  screen = desk.press("uuuu")
+  expect screen.contains("✗ 2 problems") and screen.contains("╭ 2. open D2")
+}
+
 test "any keys, on a screen of any size, leave a stage selected" (
   choices: [u8; 12],
   columns: u8,
