@@ -1,21 +1,25 @@
 // The state of the interface, and what a trainee can do to it.
-import ./circuit { Id }
+import ./circuit { Id, Position }
+import ./dialogs { Dialog }
 import ./model { Model }
 import ./plan { Plan, Way }
 import ./rehearsal { Stage }
+import ./switching { Stuck }
 
 // The large fields are Frozen, since the event loop copies an App for every key.
 pub type App {
   pub readonly model: Frozen<Model>,
   pub readonly plan: Plan,
+  pub readonly stuck: Stuck = Map(),
   pub readonly stages: Frozen<List<Stage>>,
   pub readonly selected: Size = 0,  // in `stages`
   pub readonly traced: Size = 0,    // the finding of that stage whose path is highlighted
+  pub dialog: Dialog? = none,
   history: List<Version> = [],
 }
 
 // What undo goes back to.
-data Version { plan: Frozen<Plan>, selected: Size }
+data Version { plan: Frozen<Plan>, stuck: Stuck, selected: Size }
 
 pub fn App.new(take model: Model, take plan: Plan) -> App {
   stages = Frozen.of(rehearsal.rehearse(model, plan, Map()))
@@ -59,22 +63,30 @@ pub fn App.move_step(edit self, way: Way) {
   :step(numbered) = @stage().point else return
   var moved = @plan
   if not moved.move_step(@model.value, numbered.line, way) { return }
-  @revise(moved)
+  @revise(moved, @stuck)
   @select(if way is :earlier { @selected - 1 } else { @selected + 1 })
+}
+
+// With no position, it frees the breaker.
+pub fn App.set_stuck(edit self, breaker: Id, position: Position?) {
+  var stuck = @stuck.filter((id, _) => id != breaker)
+  if position is some(held) { stuck[breaker] = held }
+  if stuck != @stuck { @revise(@plan, stuck) }
 }
 
 pub fn App.undo(edit self) {
   version = @history.pop() else return
-  (@plan, @selected) = (version.plan.value, version.selected)
+  (@plan, @stuck, @selected) = (version.plan.value, version.stuck, version.selected)
   @rehearse()
 }
 
-fn App.revise(edit self, take plan: Plan) {
-  @history.push(Version { plan: Frozen.of(replace(edit @plan, plan)), selected: @selected })
+fn App.revise(edit self, take plan: Plan, take stuck: Stuck) {
+  @history.push(Version { plan: Frozen.of(@plan), stuck: @stuck, selected: @selected })
+  (@plan, @stuck) = (plan, stuck)
   @rehearse()
 }
 
 fn App.rehearse(edit self) {
-  @stages = Frozen.of(rehearsal.rehearse(@model.value, @plan, Map()))
+  @stages = Frozen.of(rehearsal.rehearse(@model.value, @plan, @stuck))
   @traced = 0
 }

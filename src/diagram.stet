@@ -4,11 +4,18 @@ import ./circuit { Id, Kind, Position, Positions }
 import ./drawing { Direction }
 import ./model { Model }
 import ./survey { Condition }
+import ./switching { Stuck }
 
 // The substation at one moment, and a path to highlight in it.
-pub data Scene { positions: Positions, conditions: List<Condition>, path: Set<Id> = Set() }
+pub data Scene {
+  positions: Positions,
+  conditions: List<Condition>,
+  stuck: Stuck = Map(),
+  path: Set<Id> = Set(),
+}
 
 pub const path_style = Style { color: :magenta, bold: true }
+const stuck_style = Style { color: :yellow, bold: true }
 
 // The characters for a wire, in the order of `shape`. They differ so that the diagram can be read
 // without its colors.
@@ -28,7 +35,7 @@ pub table style(condition: Condition) -> Style {
 }
 
 // Each is as wide as the `[name]` that it replaces.
-pub fn symbol(kind: Kind, position: Position, name: Str) -> Text {
+fn symbol(kind: Kind, position: Position, name: Str) -> Text {
   match (kind, position) {
     (:breaker, :closed) => "■ {name}"
     (:breaker, :open) => "□ {name}"
@@ -57,6 +64,7 @@ pub fn paint(edit frame: Frame, model: Model, scene: Scene) {
     }
 
     frame.put(spot.column, spot.row, text, scene.style_of(id))
+    if scene.stuck.has(id) { frame.put(spot.column + 1, spot.row, "!", stuck_style) }
   }
 }
 

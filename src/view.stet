@@ -4,6 +4,7 @@ import extra/tui { Run, Style }
 import ./app { App }
 import ./circuit { Circuit, Id }
 import ./diagram { Scene }
+import ./dialogs
 import ./keys
 import ./rehearsal { Point, Stage }
 import ./survey { Condition }
@@ -16,7 +17,7 @@ const muted = Style { dim: true }
 pub fn show(edit app: App) {
   positions = app.stage().positions
   conditions = survey.conditions(app.model.circuit, positions)
-  scene = Scene { positions, conditions, path: Set.of(app.traced_path()) }
+  scene = Scene { positions, conditions, stuck: app.stuck, path: Set.of(app.traced_path()) }
 
   heading(app)
   ui.with_size((_, rows) => {
@@ -28,13 +29,22 @@ pub fn show(edit app: App) {
   })
 
   keys.handle(edit app)
-  ui.key_help()
+  if app.dialog is none { ui.key_help() } else { ui.label("") }
+  dialogs.show(edit app)
 }
 
 fn heading(app: App) {
   problems = rehearsal.count_findings(app.stages.value)
-  ui.row(gap: 1, padding: (1, 0), () => {
+  ui.row(gap: 2, padding: (1, 0), () => {
     ui.label(app.model.title, style: Style { bold: true }, width: :fill)
+    if not app.stuck.is_empty() {
+      ui.label(
+        "Stuck: {app.model.circuit.names(app.stuck.keys())}",
+        style: warning,
+        width: :at_most(30),
+      )
+    }
+
     if problems == 0 {
       ui.label("✓ The plan passes", style: success)
     } else {

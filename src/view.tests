@@ -79,6 +79,34 @@ test "moving a step mends the plan and its return, and can be undone" {
   expect screen.contains("✗ 2 problems") and screen.contains("╭ 2. open D2")
 }
 
+test "a stuck breaker spoils a good plan, until it's freed" {
+  var desk = Desk(samples.outage_text)
+  screen = desk.press("jso")
+  expect screen.contains("TIE is stuck, and didn't close.") and screen.contains("□!TIE")
+  expect desk.press("j").contains("Loses supply: Hospital, School")
+  expect desk.press("ks").contains("TIE is stuck open, so it won't close")
+  expect desk.press("f").contains("The plan passes")
+  expect desk.press("u").contains("Stuck: TIE")
+}
+
+test "a breaker can stick on the way back into service" {
+  var desk = Desk(samples.outage_text)
+  desk.press("s\x1b[Bo")
+  expect desk.press("r").contains("Now isolated and grounded: T1")
+  expect desk.press("n").contains("CB1 is stuck, and didn't close.")
+}
+
+test "a model may have no breakers" {
+  var desk = Desk("", "source S\ncustomer C\ndiagram\n[S]-[C]")
+  expect desk.press("sc").contains("This model has no breakers.")
+}
+
+test "? lists the keys" {
+  var desk = Desk("")
+  expect desk.press("?").contains("move the step earlier or later")
+  expect not desk.press("\x1b").contains("Keys")
+}
+
 test "any keys, on a screen of any size, leave a stage selected" (
   choices: [u8; 12],
   columns: u8,

@@ -1,0 +1,73 @@
+// The boxes that open over the screen.
+import extra/term_ui as ui
+import ./app { App }
+import ./circuit { Id, Position }
+
+pub type Dialog =
+  | help
+  | breakers(Size)  // with the selected row
+
+const key_guide = """
+  ↓ ↑  space  j k   next or previous step
+  n                 next problem or loss of supply
+  p                 trace the step's next path
+  r                 go to the return to service
+  [ ]               move the step earlier or later
+  s                 mark a breaker as stuck, or free it
+  u                 undo
+  Tab               let the arrows scroll the step's details
+  q                 quit
+  """
+
+pub fn show(edit app: App) {
+  dialog = app.dialog else return
+  match dialog {
+    :help => ui.dialog("help", "Keys", width: :fit, () => {
+      ui.text(key_guide)
+      close_at_escape(edit app)
+    })
+    :breakers(row) =>
+      ui.dialog("breakers", "Stuck breakers", width: :fixed(60), () => breakers(edit app, row))
+  }
+}
+
+// Starts at the selected step's switch, if that's a breaker.
+pub fn choose_breaker(app: App) -> Dialog {
+  :step(numbered) = app.stage().point else return :breakers(0)
+  :breakers(app.model.circuit.all(:breaker).find(numbered.step.switch) else 0)
+}
+
+fn breakers(edit app: App, row: Size) {
+  ids = app.model.circuit.all(:breaker)
+  if ids.is_empty() {
+    ui.text("This model has no breakers.")
+  } else {
+    chosen = ui.list("breakers", ids.size, row, height: :fixed(min(ids.size, 12)), index => {
+      ui.label(describe_breaker(app, ids[index]))
+    })
+
+    app.dialog = :breakers(chosen)
+    if ui.is_pressed(:char('c'), help: "stuck closed") { mark(edit app, ids[chosen], :closed) }
+    if ui.is_pressed(:char('o'), help: "stuck open") { mark(edit app, ids[chosen], :open) }
+    if ui.is_pressed(:char('f'), help: "free") { mark(edit app, ids[chosen], none) }
+  }
+
+  close_at_escape(edit app)
+}
+
+fn describe_breaker(app: App, breaker: Id) -> Text {
+  name = app.model.circuit.name(breaker)
+  position = app.stuck.get(breaker) else return name
+  "{name} is stuck {position.name}, so it won't {position.opposite().verb}"
+}
+
+fn mark(edit app: App, breaker: Id, position: Position?) {
+  app.set_stuck(breaker, position)
+  app.dialog = none
+}
+
+fn close_at_escape(edit app: App) {
+  if ui.is_pressed(:escape, help: "back") { app.dialog = none }
+  ui.separator()
+  ui.key_help()
+}
