@@ -3,6 +3,7 @@ import ./circuit { Id, Position }
 import ./dialogs { Dialog }
 import ./model { Model }
 import ./plan { Plan, Way }
+import ./plan_file { PlanFile }
 import ./rehearsal { Stage }
 import ./switching { Stuck }
 
@@ -15,15 +16,17 @@ pub type App {
   pub readonly selected: Size = 0,  // in `stages`
   pub readonly traced: Size = 0,    // the finding of that stage whose path is highlighted
   pub dialog: Dialog? = none,
+  pub notice: Text? = none,  // shown until the next key
+  file: PlanFile,
   history: List<Version> = [],
 }
 
 // What undo goes back to.
 data Version { plan: Frozen<Plan>, stuck: Stuck, selected: Size }
 
-pub fn App.new(take model: Model, take plan: Plan) -> App {
-  stages = Frozen.of(rehearsal.rehearse(model, plan, Map()))
-  App { model: Frozen.of(model), plan, stages }
+pub fn App.new(take model: Model, take file: PlanFile) -> App {
+  stages = Frozen.of(rehearsal.rehearse(model, file.plan, Map()))
+  App { model: Frozen.of(model), plan: file.plan, stages, file }
 }
 
 pub fn App.stage(self) -> read Stage { @stages.value[@selected] }
@@ -80,6 +83,27 @@ pub fn App.undo(edit self) {
   @rehearse()
 }
 
+pub fn App.is_saved(self) -> Bool { @plan == @file.plan }
+
+pub fn App.save(edit self) {
+  @file.save(@plan) catch e {
+    @notice = "Not saved: {e.describe()}."
+    return
+  }
+
+  @notice = "Saved."
+}
+
+pub fn App.reload(edit self) {
+  @file.reload(@model.value) catch e {
+    @notice = "Not loaded: {e.describe()}."
+    return
+  }
+
+  @revise(@file.plan, @stuck)
+  @notice = "Loaded. Press u to go back to the plan that you had."
+}
+
 fn App.revise(edit self, take plan: Plan, take stuck: Stuck) {
   @history.push(Version { plan: Frozen.of(@plan), stuck: @stuck, selected: @selected })
   (@plan, @stuck) = (plan, stuck)
@@ -88,5 +112,6 @@ fn App.revise(edit self, take plan: Plan, take stuck: Stuck) {
 
 fn App.rehearse(edit self) {
   @stages = Frozen.of(rehearsal.rehearse(@model.value, @plan, @stuck))
+  @selected = min(@selected, @stages.value.size - 1)  // A plan that was loaded may be shorter.
   @traced = 0
 }

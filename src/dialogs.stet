@@ -6,6 +6,7 @@ import ./circuit { Id, Position }
 pub type Dialog =
   | help
   | breakers(Size)  // with the selected row
+  | unsaved
 
 const key_guide = """
   ↓ ↑  space  j k   next or previous step
@@ -15,6 +16,7 @@ const key_guide = """
   [ ]               move the step earlier or later
   s                 mark a breaker as stuck, or free it
   u                 undo
+  w l               write the plan to its file, or load it again
   Tab               let the arrows scroll the step's details
   q                 quit
   """
@@ -26,6 +28,7 @@ pub fn show(edit app: App) {
       ui.text(key_guide)
       close_at_escape(edit app)
     })
+    :unsaved => ui.dialog("unsaved", "Quit", () => confirm_quit(edit app))
     :breakers(row) =>
       ui.dialog("breakers", "Stuck breakers", width: :fixed(60), () => breakers(edit app, row))
   }
@@ -64,6 +67,17 @@ fn describe_breaker(app: App, breaker: Id) -> Text {
 fn mark(edit app: App, breaker: Id, position: Position?) {
   app.set_stuck(breaker, position)
   app.dialog = none
+}
+
+fn confirm_quit(edit app: App) {
+  ui.text("Your changes to the plan aren't saved.")
+  if ui.is_pressed(:char('w'), help: "save") {
+    app.save()
+    if app.is_saved() { ui.quit() } else { app.dialog = none }
+  }
+
+  if ui.is_pressed(:char('d'), help: "discard") { ui.quit() }
+  close_at_escape(edit app)
 }
 
 fn close_at_escape(edit app: App) {

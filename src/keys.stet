@@ -4,6 +4,11 @@ import ./app { App }
 import ./dialogs
 
 pub fn handle(edit app: App) {
+  ui.intercept_keys(_ => {
+    app.notice = none
+    false
+  })
+
   if ui.is_pressed(:char(' '), help: "step") { app.select(app.selected + 1) }
   if ui.is_pressed(:char('j')) { app.select(app.selected + 1) }
   if ui.is_pressed(:char('k')) { app.select(app.selected - 1) }
@@ -15,6 +20,10 @@ pub fn handle(edit app: App) {
   if ui.is_pressed(:char(']'), help: "later") { app.move_step(:later) }
   if ui.is_pressed(:char('u')) { app.undo() }
   if ui.is_pressed(:char('s'), help: "stuck") { app.dialog = dialogs.choose_breaker(app) }
+  if ui.is_pressed(:char('w')) { app.save() }
+  if ui.is_pressed(:char('l')) { app.reload() }
   if ui.is_pressed(:char('?'), help: "keys") { app.dialog = :help }
-  if ui.is_pressed(:char('q'), help: "quit") { ui.quit() }
+  if ui.is_pressed(:char('q'), help: "quit") {
+    if app.is_saved() { ui.quit() } else { app.dialog = :unsaved }
+  }
 }

@@ -8,9 +8,8 @@ import system
 import terminal
 import extra/term_ui as ui
 import ./app { App }
-import ./mistake { Mistake }
 import ./model { Model }
-import ./plan
+import ./plan_file
 import ./view
 
 // Steps the switching plan in PLAN through the substation in MODEL.
@@ -24,19 +23,17 @@ const time_to_stop = 5s
 type Failure { message: LogLine }
 
 fn load(options: Options) -> App {
-  model_text = read_text(options.model)
-  plan_text = read_text(options.plan)
-  station = model.read(model_text) catch e { fail refusal(options.model, e) }
-  written = plan.read(station, plan_text) catch e { fail refusal(options.plan, e) }
-  App(station, written)
+  text = io.read_text(options.model.path()) catch e { fail refusal(options.model, "{e.reason}") }
+  station = model.read(text) catch e { fail refusal(options.model, e.describe()) }
+  file = plan_file.load(options.plan.path(), station) catch e {
+    fail refusal(options.plan, e.describe())
+  }
+
+  App(station, file)
 }
 
-fn read_text(file: cli.File) -> Text {
-  io.read_text(file.path()) catch e { fail Failure { message: "{e}" } }
-}
-
-fn refusal(file: cli.File, mistake: Mistake) -> Failure {
-  Failure { message: system.unquoted_line("{file.text()}: {mistake.describe()}") }
+fn refusal(file: cli.File, reason: Str) -> Failure {
+  Failure { message: system.unquoted_line("{file.text()}: {reason}") }
 }
 
 // Takes over the terminal, runs the view until it ends, and then puts the terminal back.

@@ -59,3 +59,10 @@ test "so is a mistake in the plan" {
   expect main() == 1
   expect Log.lines == ["rehearse: outage.plan: line 1: the model has nothing named CB9"]
 }
+
+test "so is a file that's missing" {
+  run_as_written()
+  name = each("yard.model", "outage.plan")
+  _ = Fs.files.swap_remove(name)
+  expect main() == 1 and Log.lines == ["rehearse: {name}: no such file or folder"]
+}

@@ -29,7 +29,7 @@ pub fn show(edit app: App) {
   })
 
   keys.handle(edit app)
-  if app.dialog is none { ui.key_help() } else { ui.label("") }
+  footer(app)
   dialogs.show(edit app)
 }
 
@@ -53,6 +53,15 @@ fn heading(app: App) {
   })
 }
 
+fn footer(app: App) {
+  // A dialog lists its own keys.
+  if app.notice is none and app.dialog is none {
+    ui.key_help()
+  } else {
+    ui.label(app.notice else "", style: warning)
+  }
+}
+
 fn diagram_panel(app: App, scene: Scene, max_height: Size) {
   legend_and_border = 4
   height = Size(min(app.model.drawing.rows + legend_and_border, max_height))
@@ -71,7 +80,7 @@ fn legend_entry(condition: Condition) -> Run {
 }
 
 fn plan_panel(edit app: App) {
-  ui.panel("Plan", width: :percent(32), () => {
+  ui.panel(if app.is_saved() { "Plan" } else { "Plan (w to save)" }, width: :percent(32), () => {
     stages = app.stages.value
     chosen = ui.list("plan", stages.size, app.selected, index => {
       title = Run { text: title_of(app.model.circuit, stages[index].point) }

@@ -1,15 +1,19 @@
 // A Session runs the view with no terminal.
+import io
+import system { FakeDisk }
 import extra/tui { Frame }
 import ./model
-import ./plan
+import ./plan_file
 import ./samples
+
+with Fs, Disk, FileInfo, FileControl = FakeDisk.new()
 
 type Desk { app: App, session: ui.Session }
 
 fn Desk.new(steps: Str, model_text: Str = samples.riverside_text) -> Desk {
   station = model.read(model_text)
-  written = plan.read(station, steps.replace(";", "\n"))
-  Desk { app: App(station, written), session: ui.Session.new((80, 24)) }
+  Fs.files["a.plan"] = steps.replace(";", "\n").into_bytes()
+  Desk { app: App(station, plan_file.load("a.plan", station)), session: ui.Session.new((80, 24)) }
 }
 
 fn Desk.frame(edit self) -> Frame {
@@ -105,6 +109,31 @@ test "? lists the keys" {
   var desk = Desk("")
   expect desk.press("?").contains("move the step earlier or later")
   expect not desk.press("\x1b").contains("Keys")
+}
+
+test "quitting asks about a new order, and saves it only if that's chosen" {
+  (answer, expected) = each(("w", "open F2\nopen F1\n"), ("d", "open F1\nopen F2"))
+  var desk = Desk("open F1;open F2")
+  expect desk.press("j]q").contains("aren't saved") and not desk.session.has_quit()
+  desk.press(answer)
+  expect desk.session.has_quit() and io.read_text("a.plan") == expected
+}
+
+test "a plan that's also edited elsewhere loses neither version" {
+  var desk = Desk("open F1;open F2")
+  io.save("a.plan", "open F3")
+  expect desk.press("j]\x1b[Fqw").contains("Not saved") and not desk.session.has_quit()
+  expect not desk.press("k").contains("Not saved")
+  expect desk.press("l").contains("1. open F3")
+  expect desk.press("uw").contains("Saved.") and io.read_text("a.plan") == "open F2\nopen F1\n"
+}
+
+test "a mistake in an edited plan is shown, and the old plan stays" {
+  var desk = Desk("open F1")
+  io.save("a.plan", "open F9")
+  screen = desk.press("l")
+  expect screen.contains("Not loaded: line 1: the model has nothing named F9.")
+  expect screen.contains("1. open F1")
 }
 
 test "any keys, on a screen of any size, leave a stage selected" (

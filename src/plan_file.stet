@@ -1,0 +1,40 @@
+// Loads a plan and saves it, while the trainee may also have it open in an editor.
+import io
+import ./mistake { Mistake }
+import ./model { Model }
+import ./plan { Plan }
+
+// The file as it was when it was last read or saved.
+pub type PlanFile { path: Path, contents: Text, pub readonly plan: Plan }
+
+pub type Problem = inaccessible(io.Error) | invalid(Mistake) | changed
+
+pub fn Problem.describe(self) -> Text {
+  match self {
+    :inaccessible(error) => "{error.reason}"
+    :invalid(mistake) => mistake.describe()
+    :changed => "the file has been changed. Press l to load it"
+  }
+}
+
+pub fn load(path: Path, model: Model) -> PlanFile {
+  contents = io.read_text(path) catch e { fail Problem.inaccessible(e) }
+  written = plan.read(model, contents) catch e { fail Problem.invalid(e) }
+  PlanFile { path, contents, plan: written }
+}
+
+pub fn PlanFile.reload(edit self, model: Model) { self = load(@path, model) }
+
+// It won't overwrite what someone else has written since the file was read.
+pub fn PlanFile.save(edit self, revised: Plan) {
+  ending = if @contents.contains("\r\n") { "\r\n" } else { "\n" }
+  contents = revised.lines.map(line => line.text + ending).join("")
+  io.update(@path, found => {
+    if found is some(bytes) and bytes != @contents.bytes { fail Problem.changed }
+    copy contents.bytes
+  }) catch io.Error(e) {
+    fail Problem.inaccessible(e)
+  }
+
+  (@contents, @plan) = (contents, revised)
+}

@@ -1,0 +1,40 @@
+import sim
+import system { FakeDisk }
+import ./samples { riverside }
+
+with Fs, Disk, FileInfo, FileControl = FakeDisk.new()
+
+// Loads a plan, and returns it with its first step moved down.
+fn reordered(text: Str) -> (PlanFile, Plan) {
+  io.save("a.plan", text)
+  file = load("a.plan", riverside())
+  var revised = file.plan
+  expect revised.move_step(riverside(), 0, :later)
+  (file, revised)
+}
+
+test "saving keeps every comment, space and line ending" {
+  run_as_written()
+  end = each("\n", "\r\n")
+  var (file, revised) = reordered("open  F1 # é{end}{end}# b{end}\topen F2{end}")
+  file.save(revised)
+  file.save(revised)
+  expect io.read_text("a.plan") == "\topen F2{end}{end}# b{end}open  F1 # é{end}"
+}
+
+test "it doesn't overwrite an editor's changes" {
+  run_as_written()
+  var (file, revised) = reordered("open F1\nopen F2\n")
+  io.save("a.plan", "open F3\n")
+  expect file.save(revised) fails :changed
+  expect io.read_text("a.plan") == "open F3\n"
+}
+
+test "whatever the disk does, the file has the whole of one order or the other" {
+  (before, after) = ("open F1\nopen F2\n", "open F2\nopen F1\n")
+  var (file, revised) = reordered(before)
+  simulate(() => file.save(revised) catch _ {})
+  Disk.restart(Sim.below(9))
+  found = io.read_text("a.plan")
+  expect found == after or (found == before and file.plan != revised)
+}
