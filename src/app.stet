@@ -13,8 +13,9 @@ pub type App {
   pub readonly plan: Plan,
   pub readonly stuck: Stuck = Map(),
   pub readonly stages: Frozen<List<Stage>>,
-  pub readonly selected: Size = 0,  // in `stages`
-  pub readonly traced: Size = 0,    // the finding of that stage whose path is highlighted
+  pub readonly selected: Size = 0,    // in `stages`
+  pub readonly traced: Size = 0,      // the finding of that stage whose path is highlighted
+  pub panned_to: (Int, Int)? = none,  // a column and row of the diagram
   pub dialog: Dialog? = none,
   pub notice: Text? = none,  // shown until the next key
   file: PlanFile,
@@ -31,9 +32,18 @@ pub fn App.new(take model: Model, take file: PlanFile) -> App {
 
 pub fn App.stage(self) -> read Stage { @stages.value[@selected] }
 
+// The switch of the selected step, or else of the step before.
+pub fn App.latest_switch(self) -> Id? {
+  for index in reverse 0..@selected + 1 {
+    if @stages.value[index].point is :step(numbered) { return numbered.step.switch }
+  }
+
+  none
+}
+
 pub fn App.select(edit self, index: Int) {
   if index == @selected or not 0 <= index < @stages.value.size { return }
-  (@selected, @traced) = (index, 0)
+  (@selected, @traced, @panned_to) = (index, 0, none)
 }
 
 // Goes to the next stage that has a finding or cuts a customer off, starting over after the last.

@@ -52,19 +52,22 @@ fn symbol(kind: Kind, position: Position, name: Str) -> Text {
 // A short piece of wire, for a legend.
 pub fn swatch(condition: Condition) -> Text { wire(condition, [:left, :right]) }
 
-pub fn paint(edit frame: Frame, model: Model, scene: Scene) {
+// Paints as much as fits, from column `left` and row `top` of the diagram.
+pub fn paint(edit frame: Frame, model: Model, scene: Scene, left: Int = 0, top: Int = 0) {
   for caption in model.drawing.captions {
-    frame.put(caption.column, caption.row, caption.text, Style { dim: true })
+    frame.put(caption.column - left, caption.row - top, caption.text, Style { dim: true })
   }
 
   for id, spot in model.drawing.spots {
+    (column, row) = (spot.column - left, spot.row - top)
+    if not 0 <= row < frame.rows { continue }
     text = match spot.mark {
       :part(name) => symbol(model.circuit.kind(id), scene.positions.at(id), name)
       else => wire(scene.conditions[id], spot.arms)
     }
 
-    frame.put(spot.column, spot.row, text, scene.style_of(id))
-    if scene.stuck.has(id) { frame.put(spot.column + 1, spot.row, "!", stuck_style) }
+    frame.put(column, row, text, scene.style_of(id))
+    if scene.stuck.has(id) { frame.put(column + 1, row, "!", stuck_style) }
   }
 }
 

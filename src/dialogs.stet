@@ -17,6 +17,7 @@ const key_guide = """
   s                 mark a breaker as stuck, or free it
   u                 undo
   w l               write the plan to its file, or load it again
+  H J K L           pan the diagram left, down, up or right
   Tab               let the arrows scroll the step's details
   q                 quit
   """

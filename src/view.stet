@@ -4,6 +4,7 @@ import extra/tui { Run, Style }
 import ./app { App }
 import ./circuit { Circuit, Id }
 import ./diagram { Scene }
+import ./diagram_panel
 import ./dialogs
 import ./keys
 import ./rehearsal { Point, Stage }
@@ -20,8 +21,8 @@ pub fn show(edit app: App) {
   scene = Scene { positions, conditions, stuck: app.stuck, path: Set.of(app.traced_path()) }
 
   heading(app)
-  ui.with_size((_, rows) => {
-    diagram_panel(app, scene, max_height: rows * 3 / 5)
+  ui.with_size((columns, rows) => {
+    diagram_panel.show(edit app, scene, columns, max_rows: rows * 3 / 5)
     ui.row(height: :fill, () => {
       plan_panel(edit app)
       stage_panel(app, conditions)
@@ -60,23 +61,6 @@ fn footer(app: App) {
   } else {
     ui.label(app.notice else "", style: warning)
   }
-}
-
-fn diagram_panel(app: App, scene: Scene, max_height: Size) {
-  legend_and_border = 4
-  height = Size(min(app.model.drawing.rows + legend_and_border, max_height))
-  ui.panel("Diagram", height: :fixed(height), () => {
-    ui.canvas((edit frame) => diagram.paint(edit frame, app.model.value, scene))
-    ui.styled_text(Condition.all.map(legend_entry), wraps: false)
-    ui.label(
-      "closed/open: ■□ breaker  ●○ isolating  ▼▽ grounding   (source)  ⌂ customer",
-      style: muted,
-    )
-  })
-}
-
-fn legend_entry(condition: Condition) -> Run {
-  Run { text: "{diagram.swatch(condition)} {condition.label}  ", style: diagram.style(condition) }
 }
 
 fn plan_panel(edit app: App) {

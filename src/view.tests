@@ -136,6 +136,15 @@ test "a mistake in an edited plan is shown, and the old plan stays" {
   expect screen.contains("1. open F1")
 }
 
+test "a diagram that doesn't fit follows the step, and can be panned" {
+  var desk = Desk("open F4")
+  desk.session.resize((50, 14))
+  expect desk.press("").contains("more →↓,")
+  expect desk.press("LLLLLLJJJ").contains("more ←↑,")
+  expect desk.press("HHHK").contains("(North)")
+  expect desk.press("j").contains("□ F4─⌂ Village")
+}
+
 test "any keys, on a screen of any size, leave a stage selected" (
   choices: [u8; 12],
   columns: u8,
