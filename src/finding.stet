@@ -1,6 +1,6 @@
 // What can be wrong with a plan, and the words for it.
 import ./circuit { Circuit, Id }
-import ./rules { Interlock }
+import ./rules { Breach, Interlock }
 import ./switching { Step }
 
 pub type Problem =
@@ -10,9 +10,7 @@ pub type Problem =
   | under_load(Step)
   | not_normal(List<Id>)
   // The rest break an instructor's rule.
-  | unsupplied(Id)
-  | connected(Id, Id)
-  | exposed_ground(Id)
+  | breach(Breach)
   | out_of_order(Interlock)
   | not_isolated(Id)
   | not_grounded(Id)
@@ -28,10 +26,11 @@ pub fn Problem.describe(self, circuit: Circuit) -> Text {
     :under_load(step) =>
       "{circuit.name(step.switch)} is an isolating switch, and can't {step.to.verb} under load."
     :not_normal(switches) => "Not back to normal: {circuit.names(switches)}."
-    :unsupplied(customer) => "{circuit.name(customer)} has to stay supplied."
-    :connected(one, other) =>
+    :breach(:unsupplied(customer)) => "{circuit.name(customer)} has to stay supplied."
+    :breach(:connected(one, other)) =>
       "{circuit.name(one)} must never be connected to {circuit.name(other)}."
-    :exposed_ground(ground) => "{circuit.name(ground)} grounds equipment that isn't isolated."
+    :breach(:exposed_ground(ground)) =>
+      "{circuit.name(ground)} grounds equipment that isn't isolated."
     :out_of_order(rule) => {
       needed = "{circuit.name(rule.other)} has to be {rule.position.name}"
       "Wrong order: {needed} before you {rule.step.describe(circuit)}."

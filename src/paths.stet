@@ -88,7 +88,7 @@ fn search(circuit: Circuit, blocked: Set<Id>, from: End) -> Tree {
     invariant is_sound(circuit, blocked, from, came_from)
     invariant has_starts(circuit, blocked, from, came_from, id)
 
-    if blocked.has(id) or not from.is_at(circuit, id) { continue }
+    if not from.is_at(circuit, id) or blocked.has(id) { continue }
     prove is_path(circuit, blocked, from, :part(id), Route { path: [id] }.path)
     came_from[id] = id
     order.push(id)

@@ -1,9 +1,10 @@
 // Takes a whole plan through a model, and records what each step does.
 import ./circuit { Circuit, Positions }
 import ./current
-import ./finding { Finding, Problem }
+import ./finding { Finding }
 import ./model { Model }
 import ./plan { Plan }
+import ./rules { Breach }
 import ./supply { Supply, lists_losses }
 import ./switching { Outcome, Step, Stuck, is_faulted }
 
@@ -22,7 +23,7 @@ pub data Stage {
   positions: Positions,
   supply: Supply,
   findings: List<Finding>,  // the problems that began here
-  standing: Set<Problem>,   // the rules that these positions break, whichever step is to blame
+  standing: Set<Breach>,    // the rules that these positions break, whichever step is to blame
 }
 
 pub fn rehearse(model: Model, plan: Plan, stuck: Stuck) -> List<Stage> {
@@ -92,7 +93,7 @@ fn advance(
   model: Model,
   stuck: Stuck,
   before: Positions,
-  known: Set<Problem>,
+  known: Set<Breach>,
   point: Point,
 ) -> Stage {
   claim follows(model.circuit, stuck, before, result)
@@ -110,13 +111,14 @@ fn advance(
     :finish => judge_finish(model, positions)
   }
 
-  breaches = model.rules.check_positions(model.circuit, before, positions)
+  standing = model.rules.breaches(model.circuit, positions)
+  begun = standing.difference(known).map(breach => breach.explain(model.circuit, before, positions))
   Stage {
     point,
     positions,
     supply: supply.compare(model.circuit, before, positions),
-    findings: findings + breaches.filter(breach => not known.has(breach.problem)),
-    standing: Set.of(breaches.map(breach => breach.problem)),
+    findings: findings + begun,
+    standing,
   }
 }
 

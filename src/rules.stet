@@ -20,37 +20,42 @@ pub data Rules {
   worksites: List<Worksite> = [],
 }
 
-// Checks the rules that hold all through a rehearsal. `before` is only used to find the path that a
-// customer has just lost.
-pub fn Rules.check_positions(
-  self,
-  circuit: Circuit,
-  before: Positions,
-  now: Positions,
-) -> List<Finding> {
-  var findings = List<Finding>()
-  is_live = paths.reached(circuit, now.open, :kind(:source))
-  was_live = paths.reached(circuit, before.open, :kind(:source))
+// A broken rule that stays broken until a later step mends it.
+pub type Breach = unsupplied(Id) | connected(Id, Id) | exposed_ground(Id)
+
+pub fn Rules.breaches(self, circuit: Circuit, positions: Positions) -> Set<Breach> {
+  conditions = survey.conditions(circuit, positions)
+  var found = Set<Breach>()
   for customer in @keep_supplied {
-    if is_live[customer] { continue }
-    path = if was_live[customer] { feed(circuit, before.open, customer) } else { none }
-    findings.push(Finding { problem: :unsupplied(customer), path: path else [] })
+    if conditions[customer] is not :live { found.add(:unsupplied(customer)) }
   }
 
   for (one, other) in @keep_apart {
-    path = paths.find(circuit, now.open, :part(one), :part(other)) else continue
-    findings.push(Finding { problem: :connected(one, other), path })
+    if paths.reached(circuit, positions.open, :part(one))[other] {
+      found.add(:connected(one, other))
+    }
   }
 
   if @isolate_before_grounding {
     for ground in circuit.all(:ground) {
-      if now.at(ground) is :open { continue }
-      path = exposure(circuit, now, ground) else continue
-      findings.push(Finding { problem: :exposed_ground(ground), path })
+      if positions.at(ground) is :closed and not conditions[ground].is_isolated {
+        found.add(:exposed_ground(ground))
+      }
     }
   }
 
-  findings
+  found
+}
+
+// Finds the path behind a breach that has just begun. For a customer, it's the feed that they lost.
+pub fn Breach.explain(self, circuit: Circuit, before: Positions, now: Positions) -> Finding {
+  path = match self {
+    :unsupplied(customer) => feed(circuit, before.open, customer)
+    :connected(one, other) => paths.find(circuit, now.open, :part(one), :part(other))
+    :exposed_ground(ground) => exposure(circuit, now, ground)
+  }
+
+  Finding { problem: :breach(self), path: path else [] }
 }
 
 pub fn Rules.check_step(self, circuit: Circuit, before: Positions, step: Step) -> List<Finding> {

@@ -6,6 +6,7 @@ import ./circuit { Circuit, Id }
 import ./diagram { Scene }
 import ./diagram_panel
 import ./dialogs
+import ./finding { Problem }
 import ./keys
 import ./rehearsal { Point, Stage }
 import ./survey { Condition }
@@ -121,7 +122,9 @@ fn problem_lines(circuit: Circuit, stage: Stage, traced: Size) {
     if not found.path.is_empty() { ui.text(circuit.route(found.path), style: style) }
   }
 
-  for problem in stage.standing.difference(Set.of(stage.findings.map(found => found.problem))) {
+  for breach in stage.standing {
+    problem = Problem.breach(breach)
+    if stage.findings.any(found => found.problem == problem) { continue }
     ui.text("Still wrong: {problem.describe(circuit)}", style: Style { color: :red })
   }
 }

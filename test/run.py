@@ -1,0 +1,80 @@
+#!/usr/bin/env python3
+"""Types into the built program, $PROGRAM, on a pseudo-terminal, with a very large substation."""
+import fcntl
+import os
+import pty
+import select
+import struct
+import subprocess
+import termios
+import time
+
+BAYS = 100
+
+
+def bay_names(prefix):
+    return " ".join(f"{prefix}{bay}" for bay in range(BAYS))
+
+
+def write_model():
+    lines = [
+        "source West East",
+        f"breaker {bay_names('W')} {bay_names('E')}",
+        f"isolator {bay_names('A')} {bay_names('B')}",
+        f"line {bay_names('L')}",
+        f"ground {bay_names('G')}",
+        f"customer {bay_names('Town')}",
+        f"open {bay_names('E')} {bay_names('G')}",
+        "rule keep all customers supplied",
+        "rule isolate before grounding",
+        "diagram",
+        "[West]".ljust(100) + "[East]",
+    ]
+    for bay in range(BAYS):
+        to_ground = f"+-[W{bay}]-[A{bay}]-[L{bay}]-"
+        lines.append("|".ljust(100) + "|")
+        lines.append(("|".ljust(len(to_ground)) + f"[G{bay}]").ljust(100) + "|")
+        lines.append(f"{to_ground}+-[B{bay}]-[Town{bay}]-[E{bay}]".ljust(100, "-") + "+")
+    write("large.model", lines)
+
+
+def write(name, lines):
+    with open(name, "w") as file:
+        file.write("\n".join(lines) + "\n")
+
+
+def press(keys, expected):
+    started = time.monotonic()
+    os.write(keyboard, keys.encode())
+    screen = b""
+    while expected.encode() not in screen:
+        assert select.select([keyboard], [], [], 30)[0], (expected, screen.decode())
+        screen += os.read(keyboard, 65536)
+    print(f"{keys!r} took {time.monotonic() - started:.2f} s")
+
+
+write_model()
+steps = [
+    f"{action}{bay}"
+    for bay in range(BAYS)
+    for action in ["close E", "open W", "open A", "open B", "close G"]
+]
+write("large.plan", [steps[1], steps[0]] + steps[2:])
+
+keyboard, terminal = pty.openpty()
+fcntl.ioctl(terminal, termios.TIOCSWINSZ, struct.pack("4H", 24, 80, 0, 0))
+command = [os.environ["PROGRAM"], "large.model", "large.plan"]
+program = subprocess.Popen(command, stdin=terminal, stdout=terminal)
+os.close(terminal)
+try:
+    press("", "2 problems")
+    press("n", "Loses supply: Town0")
+    press("]", "The plan passes")
+    press("w", "Saved.")
+    os.write(keyboard, b"q")
+    assert program.wait(30) == 0
+finally:
+    program.kill()
+
+with open("large.plan") as saved:
+    assert saved.read().splitlines() == steps
