@@ -20,6 +20,8 @@ pub data Model {
 data Declaration { kind: Kind, line: Int }
 
 pub fn read(text: Str) -> Model {
+  claim if succeeds { not switching.is_faulted(result.circuit, result.normal) }
+
   statements = statement.split(text)
   heading = statements.find_where(each => each.words is ["diagram"])
     else fail Mistake { line: none, message: "there's no line that says diagram" }

@@ -24,6 +24,17 @@ pub data Rules {
 pub type Breach = unsupplied(Id) | connected(Id, Id) | exposed_ground(Id)
 
 pub fn Rules.breaches(self, circuit: Circuit, positions: Positions) -> Set<Breach> {
+  // None is missed.
+  claim every customer in @keep_supplied {
+    survey.is_live(circuit, positions, customer) or result.has(:unsupplied(customer))
+  }
+
+  claim every pair in @keep_apart {
+    if paths.are_joined(circuit, positions.open, :part(pair.0), :part(pair.1)) {
+      result.has(:connected(pair.0, pair.1))
+    }
+  }
+
   conditions = survey.conditions(circuit, positions)
   var found = Set<Breach>()
   for customer in @keep_supplied {
