@@ -12,3 +12,16 @@
 4. A stuck breaker never leaves the position that it's stuck in, and a step moves no switch but its own.
 5. A plan doesn't pass if it breaks an instructor's rule, or moves an isolating switch under load.
 6. Reordering or saving my plan never loses a step or a comment.
+
+## Other rules
+- An isolating switch carries current if it's on a closed path from a source to a customer or to another source, even when a parallel feed would keep everyone supplied. It may still be moved while buses and closed switches alone bypass it.
+- An unloaded line or transformer draws no current. An instructor who thinks otherwise writes an `only when` rule.
+- A loss of supply is always listed, and marked `!` in the plan. It fails the plan only if a rule protects that customer.
+- A broken rule counts once, at the step that breaks it, and is shown as still wrong until it's mended. One that normal service breaks is reported before the first step.
+- The path for a customer is the feed that they lost. For an `only when` rule it's the wiring between the two switches. A problem that's only about where a switch stands, such as a missing ground, has none.
+- A breaker that's stuck open can still open, but can't close again, and the other way around. So one can fail on the return to service. Stuck marks aren't saved.
+- Work on a switch needs both of its sides isolated, and both grounded if the rule asks for a ground.
+- Names are one word, and case matters. A model with a loose wire, or a switch with the wrong number of wires, is refused.
+- A return that wasn't written follows the outage as that's reordered. Moving a step in it, into it or out of it writes it into the plan.
+- A comment beside a step moves with it, and one on its own line stays.
+- Saving is refused if the file has changed since it was read. `q` asks about unsaved changes, and Ctrl-C doesn't.

@@ -13,6 +13,8 @@ open COUPLER R1 R2 GM GR
 rule isolate and ground Main for work
 rule keep Foundry supplied
 rule isolate before grounding
+rule move R1 only when COUPLER is closed
+rule move R2 only when COUPLER is closed
 
 diagram
             [GM]-+---[Main]---+--------------+

@@ -8,6 +8,7 @@ import ./switching { Stuck }
 pub const riverside_text: Str = embed "../examples/riverside.model"
 pub const outage_text: Str = embed "../examples/t1-outage.plan"
 pub const transfer_text: Str = embed "../examples/main-bus.plan"
+pub const mistakes_text: Str = embed "../examples/t1-mistakes.plan"
 const hilltop_text: Str = embed "../examples/hilltop.model"
 
 // The Riverside model, with these lines in place of its own rules.

@@ -83,6 +83,12 @@ test "moving a step mends the plan and its return, and can be undone" {
   expect screen.contains("✗ 2 problems") and screen.contains("╭ 2. open D2")
 }
 
+test "the sample exercise can be solved by reordering" {
+  var desk = Desk(samples.mistakes_text)
+  expect desk.press("").contains("✗ 10 problems")
+  expect desk.press("n]n]n]njjj[[[").contains("The plan passes")
+}
+
 test "a stuck breaker spoils a good plan, until it's freed" {
   var desk = Desk(samples.outage_text)
   screen = desk.press("jso")
