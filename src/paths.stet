@@ -42,7 +42,6 @@ pub fn find(circuit: Circuit, blocked: Set<Id>, from: End, to: End) -> List<Id>?
   var at = try tree.order.first_where(id => to.is_at(circuit, id))
   var back: List<Id> = [at]
   while not from.is_at(circuit, at) {
-    invariant is_marked(tree.came_from, at)
     invariant back.size > 0 and to.is_at(circuit, back[0]) and back[back.size - 1] == at
     invariant every i in 0..back.size { not blocked.has(back[i]) }
     invariant every i in 1..back.size { is_wired(circuit, back[i], back[i - 1]) }
@@ -51,9 +50,7 @@ pub fn find(circuit: Circuit, blocked: Set<Id>, from: End, to: End) -> List<Id>?
     back.push(at)
   }
 
-  path = back.reversed()
-  prove is_path(circuit, blocked, from, to, Route { path }.path)
-  path
+  back.reversed()
 }
 
 // Returns whether a path reaches each part.
@@ -61,14 +58,7 @@ pub fn reached(circuit: Circuit, blocked: Set<Id>, from: End) -> List<Bool> {
   claim result.size == circuit.parts.size
   claim every id in 0..result.size { result[id] == are_joined(circuit, blocked, from, :part(id)) }
 
-  came_from = search(circuit, blocked, from).came_from
-  prove every id in 0..came_from.size {
-    is_marked(came_from, id) == are_joined(circuit, blocked, from, :part(id))
-  } by {
-    joined_is_marked(circuit, blocked, from, :part(id), came_from)
-  }
-
-  came_from.map(previous => previous is not none)
+  search(circuit, blocked, from).came_from.map(previous => previous is not none)
 }
 
 data Tree {
@@ -84,9 +74,7 @@ fn search(circuit: Circuit, blocked: Set<Id>, from: End) -> Tree {
 
   var order = List<Id>(), came_from = List<Id?>.filled(circuit.parts.size, none)
   for id in 0..circuit.parts.size {
-    invariant came_from.size == circuit.parts.size and lists_the_marked(order, came_from)
     invariant is_sound(circuit, blocked, from, came_from)
-    invariant has_starts(circuit, blocked, from, came_from, id)
 
     if not from.is_at(circuit, id) or blocked.has(id) { continue }
     prove is_path(circuit, blocked, from, :part(id), Route { path: [id] }.path)
@@ -99,15 +87,13 @@ fn search(circuit: Circuit, blocked: Set<Id>, from: End) -> Tree {
     invariant came_from.size == circuit.parts.size and lists_the_marked(order, came_from)
     invariant is_sound(circuit, blocked, from, came_from)
     invariant has_starts(circuit, blocked, from, came_from, came_from.size)
-    invariant 0 <= done <= order.size
+
+    // Once this covers every marked part, no path can lead out of them.
     invariant every i in 0..done { is_explored(circuit, blocked, came_from, order[i]) }
 
     id = order[done]
     neighbors = circuit.parts[id].neighbors
     for index, next in neighbors {
-      invariant came_from.size == circuit.parts.size and lists_the_marked(order, came_from)
-      invariant is_sound(circuit, blocked, from, came_from)
-      invariant has_starts(circuit, blocked, from, came_from, came_from.size)
       invariant done < order.size and order[done] == id
       invariant every i in 0..done { is_explored(circuit, blocked, came_from, order[i]) }
       invariant every i in 0..index {

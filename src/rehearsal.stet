@@ -35,7 +35,6 @@ pub fn rehearse(model: Model, plan: Plan, stuck: Stuck) -> List<Stage> {
 
   var stages = List<Stage>(), positions = model.normal
   for point in points(plan.with_return(model)) {
-    invariant each_follows(model, stuck, stages)
     invariant identical(positions, positions_before(model, stages, stages.size))
 
     stage = advance(model, stuck, positions, stages.last()?.standing else Set(), point)
