@@ -4,7 +4,7 @@
 // though either could be opened without anyone noticing.
 import graph
 import ./circuit { Circuit, Id, Positions }
-import ./paths
+import ./paths { Route, is_path }
 
 // Returns a path that current takes through a closed switch, from a source to a customer or to
 // another source. It's none if there's no such path, or if the switch is bypassed.
@@ -15,15 +15,42 @@ pub fn through(circuit: Circuit, positions: Positions, switch: Id) -> List<Id>? 
   if circuit.kind(path[0]) is :source { path } else { path.reversed() }
 }
 
-// Whether the switch's two sides are also joined through nothing but buses and closed switches.
+// Whether `path` joins the switch's two sides through nothing but buses and other closed switches.
 // There's then no voltage across it to draw an arc.
+spec fn is_bypass(circuit: Circuit, positions: Positions, switch: Id, path: [Id]) -> Bool {
+  switch < circuit.parts.size
+    and circuit.parts[switch].neighbors is [one, other]
+    and is_path(circuit, positions.open, :part(one), :part(other), path)
+    and every at in 0..path.size { can_bypass(circuit, switch, path[at]) }
+}
+
+spec fn can_bypass(circuit: Circuit, switch: Id, id: Id) -> Bool {
+  id != switch
+    and id < circuit.parts.size
+    and circuit.kind(id) is :wire | :bus | :breaker | :isolator
+}
+
 fn is_bypassed(circuit: Circuit, positions: Positions, switch: Id) -> Bool {
+  claim result == any route: Route { is_bypass(circuit, positions, switch, route.path) }
+
   var blocked = positions.open
   for id, part in circuit.parts {
-    if id == switch or part.kind is :line | :transformer { blocked.add(id) }
+    invariant every other in 0..circuit.parts.size {
+      blocked.has(other)
+        == (positions.open.has(other) or (other < id and not can_bypass(circuit, switch, other)))
+    }
+
+    if id == switch or part.kind is not (:wire | :bus | :breaker | :isolator) { blocked.add(id) }
   }
 
   [one, other] = circuit.parts[switch].neighbors else panic("the switch has two wires")
+  prove every route: Route {
+    is_bypass(circuit, positions, switch, route.path)
+      == is_path(circuit, blocked, :part(one), :part(other), route.path)
+  } by {
+    paths.stays_inside(circuit, blocked, :part(one), :part(other), route.path)
+  }
+
   paths.find(circuit, blocked, :part(one), :part(other)) is not none
 }
 

@@ -22,6 +22,33 @@ test "a feeder can change buses while the coupler bypasses its switches" {
   expect current(hilltop(), "M2", "R2") == "Grid L1 IN M1 Main M2 F1 Foundry"
 }
 
+// D feeds C from A, and a second branch joins its two sides through B.
+fn with_loop(kind: Str, normally_open: Str = "") -> Model {
+  model.read("""
+    source A
+    bus X Y
+    isolator D
+    customer C
+    {kind} B
+    open {normally_open}
+    diagram
+    [A]-[X]-[D]-[Y]-[C]
+         |       |
+         +--[B]--+
+    """)
+}
+
+test "a bus or a closed switch makes a bypass" {
+  expect samples.report(with_loop(each("bus", "breaker", "isolator")), "open D") == ""
+  expect current(with_loop(each("breaker", "isolator"), "B"), "D", "") == "A X D Y C"
+}
+
+test "a loop through anything else isn't a bypass" {
+  report = samples.report(with_loop(each("source", "customer", "line", "transformer")), "open D")
+  expect report.contains("1: D is an isolating switch, and can't open under load.")
+  expect report.contains("2: D is an isolating switch, and can't close under load.")
+}
+
 // Tries every way of growing `path` at either end.
 fn can_carry(circuit: Circuit, positions: Positions, path: List<Id>) -> Bool {
   is_fed = circuit.kind(path[0]) is :source

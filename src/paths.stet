@@ -32,6 +32,14 @@ pub spec fn are_joined(circuit: Circuit, blocked: Set<Id>, from: End, to: End) -
   any route: Route { is_path(circuit, blocked, from, to, route.path) }
 }
 
+pub proof fn stays_inside(circuit: Circuit, blocked: Set<Id>, from: End, to: End, path: [Id]) {
+  claim every at in 0..path.size {
+    if is_path(circuit, blocked, from, to, path) { path[at] < circuit.parts.size }
+  } by {
+    prove at == path.size - 1 or is_wired(circuit, path[at], path[at + 1])
+  }
+}
+
 // Returns a shortest path between the two ends.
 pub fn find(circuit: Circuit, blocked: Set<Id>, from: End, to: End) -> List<Id>? {
   claim (result is not none) == are_joined(circuit, blocked, from, to)
