@@ -78,11 +78,32 @@ pub fn Rules.check_step(self, circuit: Circuit, before: Positions, step: Step) -
     })
 }
 
+pub spec fn Rules.allow_work(self, circuit: Circuit, positions: Positions) -> Bool {
+  every site in @worksites { site.is_ready(circuit, positions) }
+}
+
+spec fn Worksite.is_ready(self, circuit: Circuit, positions: Positions) -> Bool {
+  if @part < circuit.parts.size and circuit.kind(@part) is :breaker | :isolator | :ground {
+    every side in circuit.parts[@part].neighbors { @is_ready_at(circuit, positions, side) }
+  } else {
+    @is_ready_at(circuit, positions, @part)
+  }
+}
+
+spec fn Worksite.is_ready_at(self, circuit: Circuit, positions: Positions, id: Id) -> Bool {
+  survey.is_isolated(circuit, positions, id)
+    and (not @needs_ground or survey.is_grounded(circuit, positions, id))
+}
+
 pub fn Rules.check_work(self, circuit: Circuit, positions: Positions) -> List<Finding> {
+  claim result.is_empty() == @allow_work(circuit, positions)
+
   @worksites.filter_map(site => site.check(circuit, positions))
 }
 
 fn Worksite.check(self, circuit: Circuit, positions: Positions) -> Finding? {
+  claim (result is none) == @is_ready(circuit, positions)
+
   // An open switch can be safe on one side and live on the other.
   sides: List<Id> = if circuit.kind(@part).is_switch() {
     circuit.parts[@part].neighbors
@@ -90,7 +111,9 @@ fn Worksite.check(self, circuit: Circuit, positions: Positions) -> Finding? {
     [@part]
   }
 
-  for side in sides {
+  for at, side in sides {
+    invariant every i in 0..at { survey.is_isolated(circuit, positions, sides[i]) }
+
     if exposure(circuit, positions, side) is some(path) {
       return Finding { problem: :not_isolated(@part), path }
     }
@@ -107,6 +130,8 @@ fn Worksite.check(self, circuit: Circuit, positions: Positions) -> Finding? {
 // Returns the path that keeps a part from being isolated: a closed one from a source if there is
 // one, or else one that only breakers hold open.
 fn exposure(circuit: Circuit, positions: Positions, part: Id) -> List<Id>? {
+  claim (result is none) == survey.is_isolated(circuit, positions, part)
+
   feed(circuit, positions.open, part) else feed(circuit, survey.gaps(circuit, positions), part)
 }
 

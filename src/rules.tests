@@ -56,6 +56,25 @@ test "work on a switch needs both of its sides isolated" {
     == "work: D5 isn't isolated for the work. North L1 D1 CB1 T1 CB2 D2 BusA"
 }
 
+test "work on an open switch needs a ground on each of its sides" {
+  station = model.read("""
+    source S
+    isolator D
+    breaker CB
+    ground G1 G2
+    open G1 G2
+    rule isolate and ground CB for work
+    diagram
+    [S]-[D]-+-[CB]-+
+           [G1]   [G2]
+    """)
+
+  one_ground = each("close G1", "close G2")
+  expect report(station, "open CB; open D; {one_ground}") == "work: CB isn't grounded for the work."
+  expect report(station, "open CB; open D; close G1; close G2") == ""
+  expect report(station, "open D; {one_ground}") == ""
+}
+
 test "a rule that normal service breaks is reported at the start" {
   expect under("never connect North to L1", "")
     == "start: North must never be connected to L1. North L1"

@@ -14,6 +14,16 @@ pub spec fn is_live(circuit: Circuit, positions: Positions, id: Id) -> Bool {
   are_joined(circuit, positions.open, :kind(:source), :part(id))
 }
 
+pub spec fn is_grounded(circuit: Circuit, positions: Positions, id: Id) -> Bool {
+  are_joined(circuit, positions.open, :kind(:ground), :part(id))
+}
+
+// No source reaches the part, and none would if every breaker closed.
+pub spec fn is_isolated(circuit: Circuit, positions: Positions, id: Id) -> Bool {
+  not is_live(circuit, positions, id)
+    and not are_joined(circuit, gaps(circuit, positions), :kind(:source), :part(id))
+}
+
 // Returns the condition of each part. That of an open switch says nothing about its two sides.
 pub fn conditions(circuit: Circuit, positions: Positions) -> List<Condition> {
   claim result.size == circuit.parts.size
