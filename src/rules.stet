@@ -23,32 +23,58 @@ pub data Rules {
 // A broken rule that stays broken until a later step mends it.
 pub type Breach = unsupplied(Id) | connected(Id, Id) | exposed_ground(Id)
 
-pub fn Rules.breaches(self, circuit: Circuit, positions: Positions) -> Set<Breach> {
-  // None is missed.
-  claim every customer in @keep_supplied {
-    survey.is_live(circuit, positions, customer) or result.has(:unsupplied(customer))
+pub spec fn Rules.is_broken(self, circuit: Circuit, positions: Positions, breach: Breach) -> Bool {
+  match breach {
+    :unsupplied(customer) =>
+      @keep_supplied.has(customer) and not survey.is_live(circuit, positions, customer)
+    :connected(one, other) => @keep_apart.has((one, other))
+      and paths.are_joined(circuit, positions.open, :part(one), :part(other))
+    :exposed_ground(ground) => @isolate_before_grounding
+      and ground < circuit.parts.size
+      and circuit.kind(ground) is :ground
+      and positions.at(ground) is :closed
+      and not survey.is_isolated(circuit, positions, ground)
   }
+}
 
-  claim every pair in @keep_apart {
-    if paths.are_joined(circuit, positions.open, :part(pair.0), :part(pair.1)) {
-      result.has(:connected(pair.0, pair.1))
-    }
-  }
+pub fn Rules.breaches(self, circuit: Circuit, positions: Positions) -> Set<Breach> {
+  // None is missed, and none is made up.
+  claim every breach: Breach { result.has(breach) == @is_broken(circuit, positions, breach) }
 
   conditions = survey.conditions(circuit, positions)
   var found = Set<Breach>()
   for customer in @keep_supplied {
+    invariant every breach: Breach {
+      found.has(breach)
+        == (@is_broken(circuit, positions, breach)
+          and breach is :unsupplied(id)
+          and not _rest.has(id))
+    }
+
     if conditions[customer] is not :live { found.add(:unsupplied(customer)) }
   }
 
   for (one, other) in @keep_apart {
+    invariant every breach: Breach {
+      found.has(breach)
+        == (@is_broken(circuit, positions, breach)
+          and (breach is :unsupplied(_) or (breach is :connected(a, b) and not _rest.has((a, b)))))
+    }
+
     if paths.reached(circuit, positions.open, :part(one))[other] {
       found.add(:connected(one, other))
     }
   }
 
   if @isolate_before_grounding {
-    for ground in circuit.all(:ground) {
+    grounds = circuit.all(:ground)
+    for at, ground in grounds {
+      invariant every breach: Breach {
+        found.has(breach)
+          == (@is_broken(circuit, positions, breach)
+            and if breach is :exposed_ground(id) { grounds[..at].has(id) })
+      }
+
       if positions.at(ground) is :closed and not conditions[ground].is_isolated {
         found.add(:exposed_ground(ground))
       }
@@ -69,7 +95,15 @@ pub fn Breach.explain(self, circuit: Circuit, before: Positions, now: Positions)
   Finding { problem: :breach(self), path: path else [] }
 }
 
+pub spec fn Rules.allow_step(self, before: Positions, step: Step) -> Bool {
+  every rule in @interlocks {
+    if rule.step == step { before.at(rule.other) == rule.position }
+  }
+}
+
 pub fn Rules.check_step(self, circuit: Circuit, before: Positions, step: Step) -> List<Finding> {
+  claim result.is_empty() == @allow_step(before, step)
+
   @interlocks
     .filter(rule => rule.step == step and before.at(rule.other) != rule.position)
     .map(rule => {
