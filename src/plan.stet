@@ -40,12 +40,37 @@ fn read_content(model: Model, statement: Statement) -> Content {
 
 pub fn Plan.has_return(self) -> Bool { @lines.any(line => line.content is :divider) }
 
+// The steps and the divider, in the order that they're written.
+pub spec fn actions(lines: [Line]) -> [Content] {
+  lines.filter(line => line.content is not :remark).map(line => line.content)
+}
+
+spec fn undone_steps(lines: [Line]) -> [Content] {
+  last = lines.last() else return []
+  earlier = undone_steps(lines[..lines.size - 1])
+  :step(step) = last.content else return earlier
+  [Content.step(Step { switch: step.switch, to: if step.to is :open { :closed } else { :open } })]
+    + earlier
+}
+
 // If the trainee wrote no return to service, adds one that undoes each step, from last to first.
 pub fn Plan.with_return(self, model: Model) -> Plan {
   claim result.lines.size >= @lines.size and result.lines[..@lines.size] == @lines
+  claim result.lines[@lines.size..].map(line => line.content)
+    == if any line in @lines { line.content is :divider } {
+      []
+    } else {
+      [Content.divider] + undone_steps(@lines)
+    }
 
   if @has_return() { return self }
-  undone = @lines.reversed().filter_map(line => undoing(model, line))
+  var undone = List<Line>()
+  for at, line in reverse @lines {
+    invariant undone.map(each => each.content) + undone_steps(@lines[..at]) == undone_steps(@lines)
+
+    if undoing(model, line) is some(opposite) { undone.push(opposite) }
+  }
+
   Plan { lines: @lines + [Line { text: "return", content: :divider }] + undone }
 }
 

@@ -3,7 +3,7 @@ import ./circuit { Circuit, Positions }
 import ./current
 import ./finding { Finding }
 import ./model { Model }
-import ./plan { Plan }
+import ./plan { Content, Line, Plan, actions }
 import ./rules { Breach }
 import ./supply { Supply, lists_losses }
 import ./switching { Outcome, Step, Stuck, is_faulted }
@@ -28,13 +28,16 @@ pub data Stage {
 
 pub fn rehearse(model: Model, plan: Plan, stuck: Stuck) -> List<Stage> {
   claim result.size > 0
+  claim covers(plan.with_return(model).lines, result.map(stage => stage.point))
   claim each_follows(model, stuck, result)
   claim if not is_faulted(model.circuit, model.normal) {
     every stage in result { not is_faulted(model.circuit, stage.positions) }
   }
 
   var stages = List<Stage>(), positions = model.normal
-  for point in points(plan.with_return(model)) {
+  planned = points(plan.with_return(model))
+  for at, point in planned {
+    invariant stages.map(stage => stage.point) == planned[..at]
     invariant identical(positions, positions_before(model, stages, stages.size))
 
     stage = advance(model, stuck, positions, stages.last()?.standing else Set(), point)
@@ -47,6 +50,34 @@ pub fn rehearse(model: Model, plan: Plan, stuck: Stuck) -> List<Stage> {
 
 // A plan passes if this is 0.
 pub fn count_findings(stages: [Stage]) -> Int { stages.sum(stage => stage.findings.size) }
+
+// Whether there's a start, a point for each of the plan's actions in order, and a finish. A step
+// has its own line and the next number.
+spec fn covers(lines: [Line], found: [Point]) -> Bool {
+  found.size >= 2
+    and found[0] is :start
+    and found[found.size - 1] is :finish
+    and found[1..found.size - 1].map(point => action_at(point)) == actions(lines)
+    and is_numbered(lines, found)
+}
+
+spec fn action_at(point: Point) -> Content {
+  match point {
+    :step(numbered) => :step(numbered.step)
+    :work => :divider
+    :start | :finish => :remark
+  }
+}
+
+spec fn is_numbered(lines: [Line], found: [Point]) -> Bool {
+  every at in 0..found.size {
+    if found[at] is :step(numbered) {
+      numbered.line < lines.size
+        and lines[numbered.line].content == :step(numbered.step)
+        and numbered.number == 1 + found[..at].count(point => point is :step(_))
+    }
+  }
+}
 
 spec fn each_follows(model: Model, stuck: Stuck, stages: [Stage]) -> Bool {
   every at in 0..stages.size {
@@ -72,8 +103,15 @@ spec fn follows(circuit: Circuit, stuck: Stuck, before: Positions, stage: Stage)
 }
 
 fn points(plan: Plan) -> List<Point> {
+  claim covers(plan.lines, result)
+
   var found: List<Point> = [:start], number = 0
   for line, written in plan.lines {
+    invariant found.size > 0 and found[0] is :start
+    invariant found[1..].map(point => action_at(point)) == actions(plan.lines[..line])
+    invariant number == found.count(point => point is :step(_))
+    invariant is_numbered(plan.lines, found)
+
     match written.content {
       :step(step) => {
         number += 1
@@ -95,6 +133,7 @@ fn advance(
   known: Set<Breach>,
   point: Point,
 ) -> Stage {
+  claim result.point == point
   claim follows(model.circuit, stuck, before, result)
   claim if is_faulted(model.circuit, result.positions) { is_faulted(model.circuit, before) }
 
