@@ -3,6 +3,7 @@ import ./circuit { Circuit, Positions }
 import ./current
 import ./finding { Finding }
 import ./model { Model }
+import ./paths { is_path }
 import ./plan { Content, Line, Plan, actions }
 import ./rules { Breach }
 import ./supply { Supply, lists_losses }
@@ -30,6 +31,10 @@ pub fn rehearse(model: Model, plan: Plan, stuck: Stuck) -> List<Stage> {
   claim result.size > 0
   claim covers(plan.with_return(model).lines, result.map(stage => stage.point))
   claim each_follows(model, stuck, result)
+  claim every at in 0..result.size {
+    takes_its_step(model.circuit, stuck, positions_before(model, result, at), result[at])
+  }
+
   claim if not is_faulted(model.circuit, model.normal) {
     every stage in result { not is_faulted(model.circuit, stage.positions) }
   }
@@ -102,6 +107,30 @@ spec fn follows(circuit: Circuit, stuck: Stuck, before: Positions, stage: Stage)
     }
 }
 
+// Whether the stage's step moved its switch, unless that was in place or stuck, or would have
+// grounded a source. The reason is then the first finding, which is the one that's traced.
+spec fn takes_its_step(circuit: Circuit, stuck: Stuck, before: Positions, stage: Stage) -> Bool {
+  :step(Numbered { step, .. }) = stage.point else return identical(stage.positions, before)
+  moved = switching.after(before, step)
+  is_in_place = before.at(step.switch) == step.to
+  is_stuck = stuck.get(step.switch) == before.at(step.switch)
+  if not (is_in_place or is_stuck or is_faulted(circuit, moved)) {
+    return identical(stage.positions, moved)
+      and every found in stage.findings { found.problem is not :stopped }
+  }
+
+  first = stage.findings.first() else return false
+  identical(stage.positions, before)
+    and if is_in_place {
+      first.problem == :already_there(step)
+    } else if is_stuck {
+      first.problem == :stuck(step)
+    } else {
+      first.problem is :stopped
+        and is_path(circuit, moved.open, :kind(:source), :kind(:ground), first.path)
+    }
+}
+
 fn points(plan: Plan) -> List<Point> {
   claim covers(plan.lines, result)
 
@@ -135,6 +164,7 @@ fn advance(
 ) -> Stage {
   claim result.point == point
   claim follows(model.circuit, stuck, before, result)
+  claim takes_its_step(model.circuit, stuck, before, result)
   claim if is_faulted(model.circuit, result.positions) { is_faulted(model.circuit, before) }
 
   var positions = before
