@@ -1,5 +1,5 @@
 // Takes a whole plan through a model, and records what each step does.
-import ./circuit { Circuit, Positions }
+import ./circuit { Circuit, Id, Positions }
 import ./current
 import ./finding { Finding }
 import ./model { Model }
@@ -39,11 +39,18 @@ pub fn rehearse(model: Model, plan: Plan, stuck: Stuck) -> List<Stage> {
     every stage in result { not is_faulted(model.circuit, stage.positions) }
   }
 
+  // The plan passes just when nothing is wrong at any stage.
+  claim has_no_findings(result) == is_faultless(model, result)
+
   var stages = List<Stage>(), positions = model.normal
   planned = points(plan.with_return(model))
   for at, point in planned {
     invariant stages.map(stage => stage.point) == planned[..at]
     invariant identical(positions, positions_before(model, stages, stages.size))
+    invariant has_no_findings(stages) == is_faultless(model, stages)
+    invariant if has_no_findings(stages) and stages.last() is some(last) {
+      last.standing.is_empty()
+    }
 
     stage = advance(model, stuck, positions, stages.last()?.standing else Set(), point)
     positions = stage.positions
@@ -54,7 +61,51 @@ pub fn rehearse(model: Model, plan: Plan, stuck: Stuck) -> List<Stage> {
 }
 
 // A plan passes if this is 0.
-pub fn count_findings(stages: [Stage]) -> Int { stages.sum(stage => stage.findings.size) }
+pub fn count_findings(stages: [Stage]) -> Int {
+  claim (result == 0) == has_no_findings(stages)
+
+  stages.sum(stage => stage.findings.size)
+}
+
+pub spec fn has_no_findings(stages: [Stage]) -> Bool {
+  every stage in stages { stage.findings.is_empty() }
+}
+
+spec fn is_faultless(model: Model, stages: [Stage]) -> Bool {
+  every at in 0..stages.size {
+    breaks_no_rule(model, stages[at].positions)
+      and is_proper(
+        model,
+        positions_before(model, stages, at),
+        stages[at].positions,
+        stages[at].point,
+      )
+  }
+}
+
+spec fn breaks_no_rule(model: Model, positions: Positions) -> Bool {
+  every breach: Breach { not model.rules.is_broken(model.circuit, positions, breach) }
+}
+
+// What each kind of point needs, apart from the rules that hold throughout.
+spec fn is_proper(model: Model, before: Positions, after: Positions, point: Point) -> Bool {
+  match point {
+    :start => true
+    :work => model.rules.allow_work(model.circuit, after)
+    :step(Numbered { step, .. }) => after.at(step.switch) != before.at(step.switch)
+      and model.rules.allow_step(before, step)
+      and not is_under_load(model.circuit, after, step.switch)
+    :finish => every id: Id { after.at(id) == model.normal.at(id) }
+  }
+}
+
+// This trusts `current.through`, which is only tested.
+spec fn is_under_load(circuit: Circuit, positions: Positions, switch: Id) -> Bool {
+  switch < circuit.parts.size
+    and circuit.kind(switch) is :isolator
+    and current.through(circuit, switching.after(positions, Step { switch, to: :closed }), switch)
+      is not none
+}
 
 // Whether there's a start, a point for each of the plan's actions in order, and a finish. A step
 // has its own line and the next number.
@@ -166,6 +217,11 @@ fn advance(
   claim follows(model.circuit, stuck, before, result)
   claim takes_its_step(model.circuit, stuck, before, result)
   claim if is_faulted(model.circuit, result.positions) { is_faulted(model.circuit, before) }
+  claim result.standing.is_empty() == breaks_no_rule(model, result.positions)
+  claim if known.is_empty() {
+    result.findings.is_empty()
+      == (result.standing.is_empty() and is_proper(model, before, result.positions, point))
+  }
 
   var positions = before
   findings: List<Finding> = match point {
@@ -200,6 +256,8 @@ fn judge_step(model: Model, after: Positions, step: Step, outcome: Outcome) -> L
 }
 
 fn judge_load(circuit: Circuit, after: Positions, step: Step) -> List<Finding> {
+  claim result.is_empty() != is_under_load(circuit, after, step.switch)
+
   if circuit.kind(step.switch) is not :isolator { return [] }
   while_closed = switching.after(after, Step { ..step, to: :closed })
   path = current.through(circuit, while_closed, step.switch) else return []
@@ -207,6 +265,8 @@ fn judge_load(circuit: Circuit, after: Positions, step: Step) -> List<Finding> {
 }
 
 fn judge_finish(model: Model, positions: Positions) -> List<Finding> {
+  claim result.is_empty() == every id: Id { positions.at(id) == model.normal.at(id) }
+
   either = positions.open.union(model.normal.open).keys().sorted()
   misplaced = either.filter(id => positions.at(id) != model.normal.at(id))
   if misplaced.is_empty() { [] } else { [Finding { problem: :not_normal(misplaced) }] }

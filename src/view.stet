@@ -36,7 +36,6 @@ pub fn show(edit app: App) {
 }
 
 fn heading(app: App) {
-  problems = rehearsal.count_findings(app.stages.value)
   ui.row(gap: 2, padding: (1, 0), () => {
     ui.label(app.model.title, style: Style { bold: true }, width: :fill)
     if not app.stuck.is_empty() {
@@ -47,12 +46,18 @@ fn heading(app: App) {
       )
     }
 
-    if problems == 0 {
-      ui.label("✓ The plan passes", style: success)
-    } else {
-      ui.label("✗ {problems.with_noun("problem", "problems")}", style: alarm)
-    }
+    overall = plan_verdict(app.stages.value)
+    ui.label(overall.text, style: overall.style)
   })
+}
+
+fn plan_verdict(stages: [Stage]) -> Run {
+  claim (result.text == "✓ The plan passes") == rehearsal.has_no_findings(stages)
+  claim (result.style.color is :green) == rehearsal.has_no_findings(stages)
+
+  problems = rehearsal.count_findings(stages)
+  if problems == 0 { return Run { text: "✓ The plan passes", style: success } }
+  Run { text: "✗ {problems.with_noun("problem", "problems")}", style: alarm }
 }
 
 fn footer(app: App) {

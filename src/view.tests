@@ -58,6 +58,12 @@ test "customers are named when they lose supply, and until it's restored" {
   expect desk.press("rj").contains("Supply restored: Village")
 }
 
+test "one problem is enough to fail a plan" {
+  var desk = Desk("")  // T1 isn't ready for work.
+  screen = desk.press("")
+  expect screen.contains("✗ 1 problem") and not screen.contains("passes")
+}
+
 test "the rules are shown first, and a broken one stays in view" {
   var desk = Desk("open F1; close TIE")
   expect desk.press("").contains("Rule: keep all customers supplied")
