@@ -34,6 +34,15 @@ pub table style(condition: Condition) -> Style {
   :safe     => Style { color: :green }
 }
 
+// Green means that it's safe to work, and red that it's live. No two conditions share a color.
+claim every condition: Condition {
+  (style(condition).color is :green) == (condition.is_isolated and condition.is_grounded)
+    and (style(condition).color is :red) == (condition is :live)
+    and every other: Condition {
+      other == condition or style(other).color != style(condition).color
+    }
+}
+
 // Each is as wide as the `[name]` that it replaces.
 fn symbol(kind: Kind, position: Position, name: Str) -> Text {
   match (kind, position) {

@@ -29,3 +29,8 @@ test "equipment has the color of its condition" {
   expect style_of(frame, "[BusA]")?.color == :usual
   expect style_of(frame, "D1")?.color == :usual
 }
+
+test "equipment isn't green until it's both isolated and grounded" {
+  expect style_of(painted("CB1 CB2 G1"), "[T1]")?.color == :yellow
+  expect style_of(painted("CB1 CB2 D1 D2"), "[T1]")?.color == :cyan
+}

@@ -10,6 +10,16 @@ pub table Condition | label: Str               | is_isolated: Bool | is_grounded
   safe              | "isolated and grounded"  | true              | true
 }
 
+// A label says no more and no less than what was worked out.
+claim every condition: Condition {
+  condition.label == match (condition.is_isolated, condition.is_grounded) {
+    (true, true) => "isolated and grounded"
+    (true, false) => "isolated"
+    (false, true) => "grounded, not isolated"
+    (false, false) => if condition is :live { "live" } else { "dead" }
+  }
+}
+
 pub spec fn is_live(circuit: Circuit, positions: Positions, id: Id) -> Bool {
   are_joined(circuit, positions.open, :kind(:source), :part(id))
 }

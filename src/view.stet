@@ -82,6 +82,9 @@ fn plan_panel(edit app: App) {
 }
 
 fn verdict(stage: Stage) -> Run {
+  claim (result.text == "✗ ") == (stage.findings.size > 0)
+  claim (result.text == "! ") == (stage.findings.size == 0 and stage.supply.lost.size > 0)
+
   if not stage.findings.is_empty() { return Run { text: "✗ ", style: alarm } }
   if not stage.supply.lost.is_empty() { return Run { text: "! ", style: warning } }
   Run { text: "✓ ", style: success }

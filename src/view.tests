@@ -58,6 +58,20 @@ test "customers are named when they lose supply, and until it's restored" {
   expect desk.press("rj").contains("Supply restored: Village")
 }
 
+test "a step that cuts a customer off is marked, even in a plan that passes" {
+  var desk = Desk("open F3", samples.riverside_text.replace("\nrule", "\n#"))
+  screen = desk.press("")
+  expect screen.contains("! 1. open F3") and screen.contains("✓ 2. close F3")
+  expect screen.contains("The plan passes")
+  expect desk.press("n").contains("Loses supply: Mill")
+}
+
+test "equipment that's grounded behind an open breaker isn't called isolated" {
+  var desk = Desk("close TIE; open CB2; open CB1; close G1")
+  screen = desk.press("r")
+  expect screen.contains("Now grounded, not isolated: T1") and not screen.contains("Now isolated")
+}
+
 test "one problem is enough to fail a plan" {
   var desk = Desk("")  // T1 isn't ready for work.
   screen = desk.press("")
