@@ -21,6 +21,8 @@ pub type App {
   file: PlanFile,
   history: List<Version> = [],
 }
+  // What's shown is never left over from another order of steps, or other stuck breakers.
+  claim @stages.value == rehearsal.rehearse(@model.value, @plan, @stuck)
 
 // What undo goes back to.
 data Version { plan: Frozen<Plan>, stuck: Stuck, selected: Size }
@@ -89,8 +91,8 @@ pub fn App.set_stuck(edit self, breaker: Id, position: Position?) {
 
 pub fn App.undo(edit self) {
   version = @history.pop() else return
-  (@plan, @stuck, @selected) = (version.plan.value, version.stuck, version.selected)
-  @rehearse()
+  @selected = version.selected
+  @rehearse(version.plan.value, version.stuck)
 }
 
 pub fn App.is_saved(self) -> Bool { @plan == @file.plan }
@@ -116,11 +118,11 @@ pub fn App.reload(edit self) {
 
 fn App.revise(edit self, take plan: Plan, take stuck: Stuck) {
   @history.push(Version { plan: Frozen.of(@plan), stuck: @stuck, selected: @selected })
-  (@plan, @stuck) = (plan, stuck)
-  @rehearse()
+  @rehearse(plan, stuck)
 }
 
-fn App.rehearse(edit self) {
+fn App.rehearse(edit self, take plan: Plan, take stuck: Stuck) {
+  (@plan, @stuck) = (plan, stuck)
   @stages = Frozen.of(rehearsal.rehearse(@model.value, @plan, @stuck))
   @selected = min(@selected, @stages.value.size - 1)  // A plan that was loaded may be shorter.
   @traced = 0
