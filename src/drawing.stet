@@ -40,6 +40,10 @@ pub fn Drawing.line_of(self, spot: Size) -> Int { @first_line + @spots[spot].row
 
 fn Drawing.read_row(edit self, row: Int, line: Str) {
   number = @first_line + row
+  if line.has('\t') {
+    fail mistake.at(number, "line the diagram up with spaces, not tabs")
+  }
+
   var rest = line, column = 0
   while rest.decode_char(0) is some((char, size)) {
     rest = rest[size..]
@@ -64,7 +68,6 @@ fn Drawing.read_row(edit self, row: Int, line: Str) {
         (rest, width) = (after, unicode.display_width(text) + 2)
         @captions.push(Caption { column: column + 1, row, text })
       }
-      '\t' => fail mistake.at(number, "line the diagram up with spaces, not tabs")
       else => fail mistake.at(number, "{char} isn't a wire (- | +), a [name] or a \"caption\"")
     }
 

@@ -34,6 +34,7 @@ test "a mistake is refused, with its line" {
   expect refusal("[]") == "line 10: [] isn't a name of one word"
   expect refusal(`"11 kV`) == "line 10: a caption has no end"
   expect refusal("\t[A]") == "line 10: line the diagram up with spaces, not tabs"
+  expect refusal("\"11\tkV\" [A]") == "line 10: line the diagram up with spaces, not tabs"
   expect refusal("[A]=[B]") == `line 10: = isn't a wire (- | +), a [name] or a "caption"`
 }
 
