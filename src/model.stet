@@ -1,8 +1,9 @@
 // Reads an instructor's model: its names, the switches' normal positions, the rules and the
 // diagram.
 import ./circuit { Circuit, Id, Kind, Part, Positions }
-import ./drawing { Drawing }
+import ./drawing { Drawing, Mark }
 import ./mistake { Mistake }
+import ./paths { is_wired }
 import ./rule_reader
 import ./rules { Rules }
 import ./statement { Statement }
@@ -21,6 +22,8 @@ data Declaration { kind: Kind, line: Int }
 
 pub fn read(text: Str) -> Model {
   claim if succeeds { not switching.is_faulted(result.circuit, result.normal) }
+  claim if succeeds { has_drawn_parts(result.circuit, result.drawing) }
+  claim if succeeds { has_wiring(result.circuit, result.drawing.links) }
 
   statements = statement.split(text)
   heading = statements.find_where(each => each.words is ["diagram"])
@@ -39,6 +42,25 @@ pub fn read(text: Str) -> Model {
   }
 
   model
+}
+
+// Whether there's a part for each spot, with the name that's drawn there.
+spec fn has_drawn_parts(circuit: Circuit, drawn: Drawing) -> Bool {
+  circuit.parts.size == drawn.spots.size
+    and every id in 0..circuit.parts.size { is_drawn_as(circuit.parts[id], drawn.spots[id].mark) }
+}
+
+spec fn is_drawn_as(part: Part, mark: Mark) -> Bool {
+  if mark is :part(name) { part.name == name } else { part.kind is :wire }
+}
+
+// Whether each link is wired both ways, and nothing else is wired.
+spec fn has_wiring(circuit: Circuit, links: [(Size, Size)]) -> Bool {
+  every one: Id {
+    every other: Id {
+      is_wired(circuit, one, other) == (links.has((one, other)) or links.has((other, one)))
+    }
+  }
 }
 
 pub fn Model.find(self, name: Str, line: Int) -> Id {
@@ -74,7 +96,14 @@ fn declarations(statements: [Statement]) -> Map<Text, Declaration> {
 }
 
 fn Model.add_parts(edit self, declared: Map<Text, Declaration>) {
+  proved require @circuit.parts.is_empty()
+  claim if succeeds { has_drawn_parts(@circuit, @drawing) }
+  claim every part in @circuit.parts { part.neighbors.is_empty() }
+
   for id, spot in @drawing.spots {
+    invariant @circuit.parts.size == id
+    invariant every done in 0..id { is_drawn_as(@circuit.parts[done], @drawing.spots[done].mark) }
+
     :part(name) = spot.mark else {
       @circuit.parts.push(Part { kind: :wire, name: "" })
       continue
@@ -95,7 +124,14 @@ fn Model.add_parts(edit self, declared: Map<Text, Declaration>) {
 }
 
 fn Model.add_wiring(edit self) {
-  for (one, other) in @drawing.links {
+  proved require has_drawn_parts(@circuit, @drawing)
+  proved require every part in @circuit.parts { part.neighbors.is_empty() }
+  claim has_drawn_parts(@circuit, @drawing) and has_wiring(@circuit, @drawing.links)
+
+  for at, (one, other) in @drawing.links {
+    invariant has_drawn_parts(@circuit, @drawing)
+    invariant has_wiring(@circuit, @drawing.links[..at])
+
     @circuit.parts[one].neighbors.push(other)
     @circuit.parts[other].neighbors.push(one)
   }
@@ -114,6 +150,8 @@ fn Model.add_wiring(edit self) {
 }
 
 fn Model.apply(edit self, statement: Statement) {
+  claim identical(@circuit, old @circuit) and identical(@drawing, old @drawing)
+
   if declared_kind(statement) is not none { return }
   (words, line) = (statement.words, statement.line)
   match words {
