@@ -1,0 +1,312 @@
+// Makes up whole exercises, with a yard, rules, a plan and stuck breakers, and rehearses them
+// slowly by the rules in README.md and NOTES.md. The program gets them as text, and has to agree.
+import random { Rng }
+import ./circuit { Position }
+import ./model { Model }
+import ./plan
+import ./rehearsal
+import ./samples { id }
+import ./switching { Stuck }
+import ./yards { Yard, name, names, pick }
+
+data Move { switch: Size, opens: Bool }
+
+pub type Drill {
+  pub readonly yard: Yard,
+  protected: List<Size> = [],
+  apart: List<(Size, Size)> = [],
+  isolates_first: Bool = false,
+  interlocks: List<(Move, Move)> = [],  // a step, and how another switch has to stand for it
+  worksites: Map<Size, Bool> = Map(),   // with whether it needs a ground
+  outage: List<Move> = [],
+  written_return: List<Move>? = none,
+  stuck_open: Map<Size, Bool> = Map(),  // false for a breaker that's stuck closed
+}
+
+// What one stage should show.
+pub data Expected {
+  title: Text,
+  open: Set<Size>,
+  lost: List<Size> = [],
+  restored: List<Size> = [],
+  still_off: List<Size> = [],
+  problems: Problems = Map(),
+  still_wrong: List<Text> = [],
+}
+
+// The words for each problem, with all the paths that could fairly be shown for it.
+pub type Problems = Map<Text, List<List<Size>>>
+
+pub fn Drill.new(seed: u64) -> Drill {
+  var rng = random.new(seed)
+  yard = Yard(edit rng)
+  var drill = Drill { yard, isolates_first: rng.chance(0.8) }
+  for _ in 0..rng.below(4) { drill.add_rule(edit rng) }
+  for breaker in yard.all([:breaker]) {
+    if rng.chance(0.15) { drill.stuck_open[breaker] = rng.chance(0.5) }
+  }
+
+  // A careful trainee leaves out the steps that would go wrong at once, so some plans pass.
+  is_careful = rng.chance(0.4)
+  var open = copy yard.normally_open
+  for _ in 0..rng.below(7) {
+    var step = drill.any_move(edit rng)
+    if rng.chance(0.9) { step.opens = not open.has(step.switch) }
+    outcome = drill.attempt(step, open, drill.outage.size + 1)
+    if is_careful and not outcome.problems.is_empty() { continue }
+    drill.outage.push(step)
+    open = outcome.open
+  }
+
+  if rng.chance(0.3) {
+    var shuffled = drill.return_steps()
+    rng.shuffle(edit shuffled)
+    drill.written_return = shuffled.filter(_ => rng.chance(0.9))
+  }
+
+  drill
+}
+
+fn Drill.add_rule(edit self, edit rng: Rng) {
+  parts = @yard.parts()
+  match rng.below(4) {
+    0 => @protected = @yard.all([:customer]).filter(_ => rng.chance(0.6))
+    1 => @apart.push((pick(edit rng, parts), pick(edit rng, parts)))
+    2 => @interlocks.push((@any_move(edit rng), @any_move(edit rng)))
+    else => for part in rng.sample(parts, pick(edit rng, [1, 6])) {
+      @worksites.put(part, rng.chance(0.7))
+    }
+  }
+}
+
+fn Drill.any_move(self, edit rng: Rng) -> Move {
+  Move { switch: pick(edit rng, @yard.all([:breaker, :isolator, :ground])), opens: rng.chance(0.5) }
+}
+
+fn Move.verb(self) -> Text {
+  if @opens { "open" } else { "close" }
+}
+
+fn Move.state(self) -> Text {
+  if @opens { "open" } else { "closed" }
+}
+
+fn Move.words(self) -> Text { "{@verb()} {name(@switch)}" }
+
+fn Move.applied_to(self, open: Set<Size>) -> Set<Size> {
+  if @opens { open.union(Set.of([@switch])) } else { open.filter(each => each != @switch) }
+}
+
+pub fn Drill.model_text(self) -> Text {
+  var rules = @protected.map(customer => "keep {name(customer)} supplied")
+  if @protected == @yard.all([:customer]) { rules = ["keep all customers supplied"] }
+  if @isolates_first { rules.push("isolate before grounding") }
+  for (one, other) in @apart { rules.push("never connect {name(one)} to {name(other)}") }
+  for (step, other) in @interlocks {
+    rules.push("{step.words()} only when {name(other.switch)} is {other.state()}")
+  }
+
+  for part, needs_ground in @worksites {
+    rules.push("isolate {if needs_ground { "and ground " } else { "" }}{name(part)} for work")
+  }
+
+  rules.map(rule => "rule {rule}\n").join("") + @yard.model_text()
+}
+
+pub fn Drill.plan_text(self) -> Text {
+  outage = @outage.map(step => step.words()).join("\n")
+  steps = @written_return else return outage
+  "{outage}\n\n# Now back again.\nreturn\n{steps.map(step => step.words()).join("\n")}"
+}
+
+pub fn Drill.stuck(self, station: Model) -> Stuck {
+  Map.of_pairs(@stuck_open.map((breaker, is_open) => {
+    (id(station, name(breaker)), if is_open { Position.open } else { Position.closed })
+  }))
+}
+
+fn Drill.return_steps(self) -> List<Move> {
+  @written_return else @outage.reversed().map(step => Move { ..step, opens: not step.opens })
+}
+
+pub fn Drill.rehearse(self) -> List<Expected> {
+  var open = copy @yard.normally_open
+  var stages: List<Expected> = [Expected { title: "Normal service", open }]
+  for at, step in @outage {
+    stages.push(@attempt(step, open, at + 1))
+    open = stages[stages.size - 1].open
+  }
+
+  stages.push(Expected { title: "Work, then return", open, problems: @work_problems(open) })
+  for at, step in @return_steps() {
+    stages.push(@attempt(step, open, @outage.size + at + 1))
+    open = stages[stages.size - 1].open
+  }
+
+  var finish = Expected { title: "Back in service", open }
+  misplaced = @yard.parts().filter(part => open.has(part) != @yard.normally_open.has(part))
+  if not misplaced.is_empty() {
+    finish.problems["Not back to normal: {names(misplaced)}."] = []
+  }
+
+  stages.push(finish)
+  @add_consequences(edit stages)
+  stages
+}
+
+fn Drill.attempt(self, step: Move, take open: Set<Size>, number: Int) -> Expected {
+  var problems: Problems = Map()
+  for (guarded, other) in @interlocks {
+    if guarded != step or open.has(other.switch) == other.opens { continue }
+    needed = "{name(other.switch)} has to be {other.state()}"
+    wiring = @yard.paths([step.switch], [other.switch], Set())
+    problems["Wrong order: {needed} before you {step.words()}."] = wiring
+  }
+
+  switch = name(step.switch)
+  faults = @feeds(@yard.all([:ground]), step.applied_to(open))
+  if open.has(step.switch) == step.opens {
+    problems["{switch} is already {step.state()}."] = []
+  } else if @stuck_open.get(step.switch) == open.has(step.switch) {
+    problems["{switch} is stuck, and didn't {step.verb()}."] = []
+  } else if not faults.is_empty() {
+    problems["STOPPED: this would connect a source to ground."] = faults
+  } else {
+    open = step.applied_to(open)
+    loads = @loads(step.switch, open)
+    if not loads.is_empty() {
+      problems["{switch} is an isolating switch, and can't {step.verb()} under load."] = loads
+    }
+  }
+
+  Expected { title: "{number}. {step.words()}", open, problems }
+}
+
+fn Drill.feeds(self, ends: [Size], open: Set<Size>) -> List<List<Size>> {
+  @yard.paths(@yard.all([:source]), ends, open)
+}
+
+// Returns the paths of the current that an isolating switch would have to make or break.
+fn Drill.loads(self, switch: Size, open: Set<Size>) -> List<List<Size>> {
+  item = @yard.items[switch]
+  if item.role is not :isolator { return [] }
+  obstacles = Set.of(@yard.all([:source, :customer, :line, :transformer]) + [switch])
+  bypasses = @yard.paths(item.wired_to[..1], item.wired_to[1..], open.union(obstacles))
+  if not bypasses.is_empty() { return [] }
+  while_closed = open.filter(each => each != switch)
+  @feeds(@yard.all([:source, :customer]), while_closed).filter(path => path.has(switch))
+}
+
+fn Drill.exposures(self, item: Size, open: Set<Size>) -> List<List<Size>> {
+  closed = @feeds([item], open)
+  if closed.is_empty() { @feeds([item], @yard.without_breakers(open)) } else { closed }
+}
+
+fn Drill.work_problems(self, open: Set<Size>) -> Problems {
+  var problems: Problems = Map()
+  labels = @yard.labels(open)
+  for part, needs_ground in @worksites {
+    item = @yard.items[part]
+    sides: List<Size> = if item.role is :breaker | :isolator | :ground {
+      item.wired_to
+    } else {
+      [part]
+    }
+
+    paths = sides.flat_map(side => @exposures(side, open))
+    if not paths.is_empty() {
+      problems["{name(part)} isn't isolated for the work."] = paths
+    } else if needs_ground and sides.any(side => labels[side] != "isolated and grounded") {
+      problems["{name(part)} isn't grounded for the work."] = []
+    }
+  }
+
+  problems
+}
+
+// Fills in what depends on the stage before: who lost supply, and which rules are newly broken.
+fn Drill.add_consequences(self, edit stages: [Expected]) {
+  var before = copy @yard.normally_open, known = List<Text>()
+  for edit stage in stages {
+    for customer in @yard.all([:customer]) {
+      match (@feeds([customer], before).size > 0, @feeds([customer], stage.open).size > 0) {
+        (true, true) => {}
+        (true, false) => stage.lost.push(customer)
+        (false, true) => stage.restored.push(customer)
+        (false, false) => stage.still_off.push(customer)
+      }
+    }
+
+    broken = @broken_rules(before, stage.open)
+    for words, paths in broken {
+      if known.has(words) { stage.still_wrong.push(words) } else { stage.problems[words] = paths }
+    }
+
+    (before, known) = (stage.open, broken.keys())
+  }
+}
+
+fn Drill.broken_rules(self, before: Set<Size>, open: Set<Size>) -> Problems {
+  var broken: Problems = Map()
+  for customer in @protected {
+    if @feeds([customer], open).is_empty() {
+      broken["{name(customer)} has to stay supplied."] = @feeds([customer], before)
+    }
+  }
+
+  for (one, other) in @apart {
+    paths = @yard.paths([one], [other], open)
+    if paths.size > 0 {
+      broken["{name(one)} must never be connected to {name(other)}."] = paths
+    }
+  }
+
+  for ground in @yard.all([:ground]) {
+    paths = @exposures(ground, open)
+    if @isolates_first and paths.size > 0 {
+      broken["{name(ground)} grounds equipment that isn't isolated."] = paths
+    }
+  }
+
+  broken
+}
+
+pub fn Drill.routes(self, paths: [List<Size>]) -> List<Text> {
+  paths.map(path => names(path.filter(item => @yard.items[item].role is not :tap), " → "))
+}
+
+test "any exercise has the stages, problems and paths that it would by hand" (seed: u64) {
+  drill = Drill(seed)
+  station = model.read(drill.model_text())
+  stages = rehearsal.rehearse(station, plan.read(station, drill.plan_text()), drill.stuck(station))
+  by_hand = drill.rehearse()
+  expect stages.size == by_hand.size
+  for at, expected in by_hand {
+    stage = stages[at]
+    expect stage.positions.open == Set.of(expected.open.map(item => id(station, name(item))))
+    expect station.circuit.names(stage.supply.lost) == names(expected.lost)
+
+    problems = stage.findings.map(found => found.problem.describe(station.circuit))
+    expect problems.sorted() == expected.problems.keys().sorted()
+    for index, found in stage.findings {
+      routes = drill.routes(expected.problems.get(problems[index]) else panic("it was expected"))
+      expect found.path.is_empty() == routes.is_empty()
+      expect found.path.is_empty() or routes.has(station.circuit.route(found.path))
+    }
+  }
+}
+
+test "the exercises include every kind of problem, and plans that pass or only just fail" {
+  rehearsals = List.filled_by(300, seed => Drill(u64(seed)).rehearse())
+  problems = rehearsals.flat_map(stages => stages.flat_map(stage => stage.problems.keys()))
+  built_in = ["STOPPED", "stuck", "already", "under load", "normal"]
+  from_rules = ["supplied", "connected", "grounds", "order", "isolated for", "grounded for"]
+  for kind in built_in[..] + from_rules {
+    expect problems.count(words => words.contains(kind)) >= 5
+  }
+
+  longer = rehearsals.filter(stages => stages.size >= 7)
+  for total in [0, 1] {
+    expect longer.count(stages => stages.sum(stage => stage.problems.size) == total) >= 5
+  }
+}
