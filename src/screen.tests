@@ -1,0 +1,123 @@
+// Steps through random exercises, and compares each screen with the rehearsal by hand.
+import system { FakeDisk }
+import extra/term_ui as ui
+import extra/tui { Frame, Style }
+import ./app { App }
+import ./drills { Drill, Expected }
+import ./model
+import ./plan_file
+import ./view
+import ./yards { name, names }
+
+with Fs, Disk, FileInfo, FileControl = FakeDisk.new()
+
+// What can be read on the screen, a row at a time.
+data Screen { frame: Frame, heading: Text, steps: List<Text> = [], details: List<Text> = [] }
+
+fn press(edit app: App, edit session: ui.Session, typed: Str) -> Screen {
+  session.send_keys(typed)
+  frame = session.render((edit provider) => with ui.View = edit provider { view.show(edit app) })
+  text = frame.text()
+  rows = text.lines()
+  var screen = Screen { frame, heading: rows[0].trim() }
+  top = rows.find_where(row => row.starts_with("╭ Plan")) else panic("there's a plan panel")
+  for row in rows[top + 1..] {
+    [_, step, _, detail, _] = row.split_text("│").list() else break
+    if not step.is_blank() { screen.steps.push(step.trim()) }
+    if not detail.is_blank() { screen.details.push(detail.trim()) }
+  }
+
+  screen
+}
+
+fn Screen.after(self, caption: Str) -> List<Text> {
+  @details.filter_map(line => copy try line.strip_prefix("{caption}: "))
+}
+
+// The diagram is the first place below the heading where a name appears.
+fn Screen.styles(self, items: [Size]) -> List<Style> {
+  runs = @frame.runs()[1..].flat_map(row => row)
+  items.map(item => {
+    wanted = name(item)
+    runs.first_where(run => run.text.contains(wanted))?.style else panic("each part is drawn")
+  })
+}
+
+fn check_verdicts(screen: Screen, stages: [Expected]) {
+  expect screen.heading.ends_with(match stages.sum(stage => stage.problems.size) {
+    0 => "✓ The plan passes"
+    1 => "✗ 1 problem"
+    count => "✗ {count} problems"
+  })
+
+  expect screen.steps == stages.map(stage => {
+    mark = if stage.problems.size > 0 { "✗" } else if stage.lost.size > 0 { "!" } else { "✓" }
+    "{mark} {stage.title}"
+  })
+}
+
+fn check_details(screen: Screen, drill: Drill, stage: Expected) {
+  expect screen.after("Loses supply").join(";") == names(stage.lost)
+  expect screen.after("Supply restored").join(";") == names(stage.restored)
+  expect screen.after("Still without supply").join(";") == names(stage.still_off)
+  expect screen.after("Still wrong").sorted() == stage.still_wrong.sorted()
+  for words, paths in stage.problems {
+    row = screen.details.find(words) else panic("each problem is shown")
+    expect paths.is_empty() or drill.routes(paths).has(screen.details[row + 1])
+  }
+
+  labels = drill.yard.labels(stage.open)
+  equipment = drill.yard.all([:line]) + drill.yard.all([:transformer]) + drill.yard.all([:bus])
+  for label in ["dead", "isolated", "grounded, not isolated", "isolated and grounded"] {
+    expect screen.after("Now {label}").join(";")
+      == names(equipment.filter(item => labels[item] == label))
+  }
+}
+
+table color_of(label: Str) -> tui.Color {
+  "live"                   => :red
+  "isolated"               => :cyan
+  "grounded, not isolated" => :yellow
+  "isolated and grounded"  => :green
+  else                     => :usual
+}
+
+fn check_diagram(screen: Screen, drill: Drill, stage: Expected) {
+  // The path that's highlighted is that of the first problem.
+  var traced = ""
+  if screen.details.find_where(line => stage.problems.has(line)) is some(row)
+      and stage.problems.get(screen.details[row])?.size != 0 {
+    traced = screen.details[row + 1]
+  }
+
+  labels = drill.yard.labels(stage.open)
+  parts = drill.yard.parts()
+  text = screen.frame.text()
+  for at, style in screen.styles(parts) {
+    item = parts[at]
+    is_open = stage.open.has(item)
+    expect style.reverse == traced.contains(name(item))
+    if not style.reverse {
+      expect style.color == if is_open { :usual } else { color_of(labels[item]) }
+    }
+
+    expect is_open == ["□ ", "□!", "○ ", "▽ "].any(symbol => text.contains("{symbol}{name(item)}"))
+  }
+}
+
+test "every screen of an exercise shows what was worked out by hand" (seed: u64) {
+  drill = Drill(seed)
+  station = model.read(drill.model_text())
+  Fs.files["a.plan"] = drill.plan_text().into_bytes()
+  var app = App(station, plan_file.load("a.plan", station))
+  for breaker, position in drill.stuck(station) { app.set_stuck(breaker, position) }
+
+  var session = ui.Session.new((120, 64))  // Nothing has to wrap or scroll.
+  stages = drill.rehearse()
+  for at, stage in stages {
+    screen = press(edit app, edit session, if at == 0 { "" } else { " " })
+    check_verdicts(screen, stages)
+    check_details(screen, drill, stage)
+    check_diagram(screen, drill, stage)
+  }
+}
