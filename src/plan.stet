@@ -94,6 +94,12 @@ pub fn Plan.move_step(edit self, model: Model, line: Size, way: Way) -> Bool {
   claim is_permutation(@lines, old @lines)
     or is_permutation(@lines, (old self).with_return(model).lines)
 
+  // A move that's refused changes nothing, and a comment on a line of its own stays where it is.
+  claim result or self == old self
+  claim every at, before in old @lines {
+    if before.content is :remark and at != line { at < @lines.size and @lines[at] == before }
+  }
+
   whole = @with_return(model)
   other = whole.neighbor(line, way) else return false
   if max(line, other) >= @lines.size { self = whole }

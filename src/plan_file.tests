@@ -1,5 +1,6 @@
 import sim
 import system { FakeDisk }
+import tasks
 import ./samples { riverside }
 
 with Fs, Disk, FileInfo, FileControl = FakeDisk.new()
@@ -37,4 +38,19 @@ test "whatever the disk does, the file has the whole of one order or the other" 
   Disk.restart(Sim.below(9))
   found = io.read_text("a.plan")
   expect found == after or (found == before and file.plan != revised)
+}
+
+test "when several trainees save at once, one succeeds and the others are told" {
+  (file, _) = reordered("open F1\nopen F2\n")
+  texts: List<Text> = ["open F1\n", "open F2\n", "open F3\n"]
+  simulate(only: [], () => {
+    outcomes = tasks.map(texts, text => {
+      var own = copy file
+      own.save(plan.read(riverside(), text)) catch :changed { return false }
+      true
+    })
+
+    expect outcomes.count(is_saved => is_saved) == 1
+    expect texts.find(io.read_text("a.plan")) == outcomes.find(true)
+  })
 }
