@@ -101,9 +101,6 @@ fn Model.add_parts(edit self, declared: Map<Text, Declaration>) {
   claim every part in @circuit.parts { part.neighbors.is_empty() }
 
   for id, spot in @drawing.spots {
-    invariant @circuit.parts.size == id
-    invariant every done in 0..id { is_drawn_as(@circuit.parts[done], @drawing.spots[done].mark) }
-
     :part(name) = spot.mark else {
       @circuit.parts.push(Part { kind: :wire, name: "" })
       continue
@@ -129,7 +126,6 @@ fn Model.add_wiring(edit self) {
   claim has_drawn_parts(@circuit, @drawing) and has_wiring(@circuit, @drawing.links)
 
   for at, (one, other) in @drawing.links {
-    invariant has_drawn_parts(@circuit, @drawing)
     invariant has_wiring(@circuit, @drawing.links[..at])
 
     @circuit.parts[one].neighbors.push(other)

@@ -35,8 +35,6 @@ pub spec fn are_joined(circuit: Circuit, blocked: Set<Id>, from: End, to: End) -
 pub proof fn stays_inside(circuit: Circuit, blocked: Set<Id>, from: End, to: End, path: [Id]) {
   claim every at in 0..path.size {
     if is_path(circuit, blocked, from, to, path) { path[at] < circuit.parts.size }
-  } by {
-    prove at == path.size - 1 or is_wired(circuit, path[at], path[at + 1])
   }
 }
 

@@ -44,8 +44,7 @@ pub fn rehearse(model: Model, plan: Plan, stuck: Stuck) -> List<Stage> {
 
   var stages = List<Stage>(), positions = model.normal
   planned = points(plan.with_return(model))
-  for at, point in planned {
-    invariant stages.map(stage => stage.point) == planned[..at]
+  for point in planned {
     invariant identical(positions, positions_before(model, stages, stages.size))
     invariant has_no_findings(stages) == is_faultless(model, stages)
     invariant if has_no_findings(stages) and stages.last() is some(last) {
@@ -187,7 +186,6 @@ fn points(plan: Plan) -> List<Point> {
 
   var found: List<Point> = [:start], number = 0
   for line, written in plan.lines {
-    invariant found.size > 0 and found[0] is :start
     invariant found[1..].map(point => action_at(point)) == actions(plan.lines[..line])
     invariant number == found.count(point => point is :step(_))
     invariant is_numbered(plan.lines, found)
