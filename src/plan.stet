@@ -94,6 +94,18 @@ pub fn Plan.move_step(edit self, model: Model, line: Size, way: Way) -> Bool {
   claim is_permutation(@lines, old @lines)
     or is_permutation(@lines, (old self).with_return(model).lines)
 
+  // It changes places with the next action that way, and is only refused if there's none.
+  spec full = (old self).with_return(model).lines
+  claim result == any other in 0..full.size { is_action_ahead(full, line, way, other) }
+  claim if result {
+    any other in 0..@lines.size {
+      is_next_action(full, line, way, other)
+        and line < min(@lines.size, full.size)
+        and @lines[other] == full[line]
+        and @lines[line] == full[other]
+    }
+  }
+
   // A move that's refused changes nothing, and a comment on a line of its own stays where it is.
   claim result or self == old self
   claim every at, before in old @lines {
@@ -107,7 +119,24 @@ pub fn Plan.move_step(edit self, model: Model, line: Size, way: Way) -> Bool {
   true
 }
 
+spec fn is_action_ahead(lines: [Line], line: Int, way: Way, other: Int) -> Bool {
+  0 <= other < lines.size
+    and lines[other].content is not :remark
+    and if way is :earlier { other < line } else { other > line }
+}
+
+spec fn is_next_action(lines: [Line], line: Int, way: Way, other: Int) -> Bool {
+  is_action_ahead(lines, line, way, other) and every between in 0..lines.size {
+    if min(line, other) < between < max(line, other) { lines[between].content is :remark }
+  }
+}
+
 fn Plan.neighbor(self, line: Size, way: Way) -> Size? {
+  claim match result {
+    some(other) => is_next_action(@lines, line, way, other)
+    none => every other in 0..@lines.size { not is_action_ahead(@lines, line, way, other) }
+  }
+
   match way {
     :earlier => @lines[..line].find_last_where(other => other.content is not :remark)
     :later => line + 1 + (try @lines[line + 1..].find_where(other => other.content is not :remark))
