@@ -45,3 +45,7 @@ test "changing a return that wasn't written writes it" {
   expect moved("open F1;open F2", 3, :later) == "open F1;open F2;return;close F1;close F2"
   expect moved("open F1", 0, :later) == "return;open F1;close F1"
 }
+
+test "a step can't hide in a comment, behind a carriage return" {
+  expect completed("# my plan\rclose G1\r") == "line 1: end each line with LF or CR LF, not U+000D"
+}
