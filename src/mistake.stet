@@ -8,3 +8,6 @@ pub fn at(line: Int, message: Str) -> Mistake { Mistake { line, message } }
 pub fn Mistake.describe(self) -> Text {
   if @line is some(line) { "line {line}: {@message}" } else { @message }
 }
+
+// Names a character that can't be seen.
+pub fn code_point(char: Char) -> Text { "U+{Int(char).hex(4).upper_ascii()}" }

@@ -32,3 +32,8 @@ test "however its lines end, a file is refused or none of its steps or rules is 
 
   expect count == 3
 }
+
+test "a stray ending is harmless if nothing follows it on its line" {
+  expect split("open A # why\r\r\n\x0c\nopen B\r").map(line => line.words.join(" "))
+    == ["open A", "", "open B"]
+}
