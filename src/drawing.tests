@@ -39,3 +39,8 @@ test "a mistake is refused, with its line" {
 }
 
 test "any text is read or refused" (text: Text) { _ = refusal(text) }
+
+test "control characters in a caption can't move a wire onto another bus" {
+  text = "[Reserve]-[D]-[Main]\n\"{"\x01".repeat(7)}kV\"   |\n       [L1]-[Spare]"
+  expect refusal(text) == "line 11: a caption can't hold the control character U+0001"
+}
