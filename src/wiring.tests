@@ -3,6 +3,7 @@
 import random { Rng }
 import extra/tui { Frame }
 import ./diagram { Scene }
+import ./drawing
 import ./model { Model }
 
 type Cell = blank | dash | bar | plus | name
@@ -207,4 +208,20 @@ test "the hard cases are still there once the loose wires are mended" {
   for shape in ["-|-", "-||-", "+|", "|+", "]|", "]-", "++", "[東-"] {
     expect texts.count(text => text.contains(shape)) >= 2
   }
+}
+
+test "a caption or a name is refused, or takes the columns that it's painted in" {
+  char = Char.of(u32(each(0, 0x300, 0x600, 0x2000, 0x4e00, 0x1f600) + each(0..0xb0)))
+    else panic("it's a character")
+  text = "a{char}b"
+  row = each("\"{text}\"", "[{text}]")
+  drawn = drawing.read([row], 1) catch _ {
+    expect char.is_unsafe_to_print() or char.is_space() or char is '"' | '[' | ']' | '#'
+    return
+  }
+
+  // Scrolled by all but one of those columns, just the closing mark is left.
+  var frame = Frame.new((8, 1))
+  frame.put(1 - drawn.columns, 0, row, tui.Style {})
+  expect frame.text().trim_end() == row.last_bytes(1)
 }
