@@ -23,7 +23,7 @@
 - A breaker that's stuck open can still open, but can't close again, and the other way around. So one can fail on the return to service. Stuck marks aren't saved.
 - Work on a switch needs both of its sides isolated, and both grounded if the rule asks for a ground.
 - Lines end with LF or CR LF. A model or a plan with any other line break between its words is refused. Saving ends every line with CR LF if any had it, and drops a byte-order mark.
-- Names are one word, and case matters. A model with a loose wire, a tab that shifts its diagram, or a switch with the wrong number of wires, is refused.
+- Names are one word, and case matters. A model with a loose wire, a tab or another control character within its diagram, or a switch with the wrong number of wires, is refused.
 - A return that wasn't written follows the outage as that's reordered. Moving a step in it, into it or out of it writes it into the plan.
 - A comment beside a step moves with it, and one on its own line stays.
 - Saving is refused if the file has changed since it was read. `q` asks about unsaved changes, and Ctrl-C doesn't.

@@ -65,6 +65,11 @@ fn Drawing.read_row(edit self, row: Int, line: Str) {
       }
       '"' => {
         (text, some(after)) = rest.cut('"') else fail mistake.at(number, "a caption has no end")
+        if text.chars.first_where(each => each.is_unsafe_to_print()) is some(control) {
+          code = mistake.code_point(control)
+          fail mistake.at(number, "a caption can't hold the control character {code}")
+        }
+
         (rest, width) = (after, unicode.display_width(text) + 2)
         @captions.push(Caption { column: column + 1, row, text })
       }
