@@ -49,6 +49,22 @@ test "a loop through anything else isn't a bypass" {
   expect report.contains("2: D is an isolating switch, and can't close under load.")
 }
 
+test "an unloaded loop carries no current, though a customer is fed past both of its ends" {
+  station = model.read("""
+    source Grid
+    customer Town
+    transformer T1 T2
+    isolator D1 D2
+    diagram
+    [Grid]-+----+-[Town]
+          [D1] [D2]
+           |    |
+          [T1]-[T2]
+    """)
+
+  expect samples.report(station, "open D1") == ""
+}
+
 // Tries every way of growing `path` at either end.
 fn can_carry(circuit: Circuit, positions: Positions, path: List<Id>) -> Bool {
   is_fed = circuit.kind(path[0]) is :source
