@@ -1,6 +1,8 @@
+import random
 import ./circuit { Kind, Part }
 import ./model { Model }
 import ./samples { hilltop, id, names, riverside, switched }
+import ./yards { pick }
 
 fn current(station: Model, name: Str, toggled: Str) -> Text? {
   names(station, try through(station.circuit, switched(station, toggled), id(station, name)))
@@ -106,4 +108,51 @@ test "it agrees with trying every path" (
   expect circuit.kind(path[0]) is :source
     and circuit.kind(path[path.size - 1]) is :source | :customer
   for at in 1..path.size { expect circuit.parts[path[at - 1]].neighbors.has(path[at]) }
+}
+
+fn Circuit.add(edit self, kind: Kind, wired_to: [Id]) -> ignorable Id {
+  added = @parts.size
+  for other in wired_to { @parts[other].neighbors.push(added) }
+  @parts.push(Part { kind, name: "", neighbors: wired_to })
+  added
+}
+
+const busbars = 4
+
+// Builds busbars of `length` pieces each, and taps parts into them. The seed chooses the parts and
+// their busbars, and the length only changes where they tap in. The last part is an isolating
+// switch.
+fn tapped(seed: u64, length: Size) -> Circuit {
+  var rng = random.new(seed), layout = random.new(~seed)
+  var circuit = Circuit { parts: [] }
+  for _ in 0..busbars {
+    var end = circuit.add(:bus, [])
+    for _ in 1..length {
+      end = circuit.add(pick(edit layout, [Kind.wire, Kind.bus]), [end])
+    }
+  }
+
+  others = List.filled_by(4, _ => pick(edit rng, [
+    Kind.line,
+    :line,
+    :transformer,
+    :breaker,
+    :source,
+    :customer,
+  ]))
+  for kind in [Kind.source, Kind.customer] + others + [Kind.isolator] {
+    wires = if kind is :source | :customer { 1 } else { 2 }
+    circuit.add(
+      kind,
+      List<Id>.filled_by(wires, _ => rng.below(busbars) * length + layout.below(length)),
+    )
+  }
+
+  circuit
+}
+
+test "where a part taps its busbar makes no difference to the current" (seed: u64) {
+  (compact, spread) = (tapped(seed, 1), tapped(seed, 5))
+  expect (through(compact, Positions {}, compact.parts.size - 1) is none)
+    == (through(spread, Positions {}, spread.parts.size - 1) is none)
 }
