@@ -4,7 +4,7 @@
 - **Is an open breaker enough to isolate?** The spec says "isolated only when no closed path reaches any source". We ask for more, as a control room does: there must be no such path even if every breaker closed. Equipment that only a breaker holds off is labeled dead.
 - **Is an isolating switch stopped when it's moved under load?** The spec only stops a step that connects a source to ground. So this one is a violation, but it's carried out, and the trainee sees who loses supply.
 - **Does a stopped step end the rehearsal?** No. Its switch stays where it was, the plan fails, and the later steps are rehearsed from there.
-- **Does a loop carry current if both its ends tap the same run of wire?** Here it does, if it has a line or a transformer in it and the run feeds a customer, since there's a closed path through it. A real wire would short it out, so this errs toward failing a plan.
+- **Does a closed switch short out a line or a transformer beside it?** Here it doesn't, so that equipment's isolating switches still count as under load. A busbar does short it out. This errs toward failing a plan.
 
 ## Rules that must always hold
 1. A source is never connected to ground. A step that would do it is stopped, and I'm shown the path.
@@ -16,6 +16,7 @@
 
 ## Other rules
 - An isolating switch carries current if it's on a closed path from a source to a customer or to another source, even when a parallel feed would keep everyone supplied. It may still be moved while buses and closed switches alone bypass it. A loop through a source, a customer, a line or a transformer isn't a bypass.
+- Wires and buses that touch are one busbar, and it doesn't matter where along it a part taps in. No current goes round a loop back to the busbar that it left.
 - An unloaded line or transformer draws no current. An instructor who thinks otherwise writes an `only when` rule.
 - A loss of supply is always listed, and marked `!` in the plan. It fails the plan only if a rule protects that customer.
 - A broken rule counts once, at the step that breaks it, and is shown as still wrong until it's mended. One that normal service breaks is reported before the first step.

@@ -7,11 +7,13 @@ import ./circuit { Circuit, Id, Positions }
 import ./paths { Route, is_path }
 
 // Returns a path that current takes through a closed switch, from a source to a customer or to
-// another source. It's none if there's no such path, or if the switch is bypassed.
+// another source. It's none if there's no such path, or if the switch is bypassed. A path that
+// comes back to a busbar that it has left doesn't count, since the busbar shorts it out.
 pub fn through(circuit: Circuit, positions: Positions, switch: Id) -> List<Id>? {
   if is_bypassed(circuit, positions, switch) { return none }
-  (one, other) = try separate_legs(circuit, positions, switch)
-  path = one.reversed() + other[1..]
+  node_of = nodes(circuit, positions)
+  (one, other) = try separate_legs(circuit, positions, node_of, switch)
+  path = follow(circuit, node_of, one).reversed() + follow(circuit, node_of, other)[1..]
   if circuit.kind(path[0]) is :source { path } else { path.reversed() }
 }
 
@@ -54,46 +56,84 @@ fn is_bypassed(circuit: Circuit, positions: Positions, switch: Id) -> Bool {
   paths.find(circuit, blocked, :part(one), :part(other)) is not none
 }
 
-// Returns two closed paths that begin at the switch and share no other part. One ends at a source,
-// and the other at a source or a customer.
+// Returns each part's electrical node, which is known by its first part. Wires and buses that touch
+// are one busbar, and so one node. Any other part is a node by itself.
+fn nodes(circuit: Circuit, positions: Positions) -> List<Id> {
+  is_bare = List.filled_by(
+    circuit.parts.size,
+    id => circuit.kind(id) is :wire | :bus and positions.at(id) is :closed,
+  )
+  var joined = graph.UnionFind()
+  for id, part in circuit.parts {
+    for next in part.neighbors {
+      if is_bare[id] and is_bare[next] { _ = joined.union(id, next) }
+    }
+  }
+
+  joined.labels(circuit.parts.size)
+}
+
+// Returns the parts along a path of nodes, with the wire that it uses in each busbar.
+fn follow(circuit: Circuit, node_of: [Id], leg: [Id]) -> List<Id> {
+  used = Set.of(leg)
+  var elsewhere = Set<Id>()
+  for id, node in node_of {
+    if not used.has(node) { elsewhere.add(id) }
+  }
+
+  paths.find(circuit, elsewhere, :part(leg[0]), :part(leg[leg.size - 1]))
+    else panic("each node of a leg touches the next")
+}
+
+// Returns two closed paths of nodes that begin at the switch and share no other node. One ends at a
+// source, and the other at a source or a customer.
 //
-// They're a flow of 2 in a network whose edges each carry 1. A part is an edge from its inlet to
+// They're a flow of 2 in a network whose edges each carry 1. A node is an edge from its inlet to
 // its outlet, so only one path can use it, and the customers share one edge to the sink.
-fn separate_legs(circuit: Circuit, positions: Positions, switch: Id) -> (List<Id>, List<Id>)? {
+fn separate_legs(
+  circuit: Circuit,
+  positions: Positions,
+  node_of: [Id],
+  switch: Id,
+) -> (List<Id>, List<Id>)? {
   customers = 2 * circuit.parts.size
   sink = customers + 1
   var edges: List<(Int, Int)> = [(customers, sink)]
   for id, part in circuit.parts {
     if positions.at(id) is :open { continue }
-    edges.push((inlet(id), outlet(id)))
-    for next in part.neighbors { edges.push((outlet(id), inlet(next))) }
-    if part.kind is :source { edges.push((outlet(id), sink)) }
-    if part.kind is :customer { edges.push((outlet(id), customers)) }
+    node = node_of[id]
+    if node == id { edges.push((inlet(node), outlet(node))) }
+    for next in part.neighbors {
+      if node_of[next] != node { edges.push((outlet(node), inlet(node_of[next]))) }
+    }
+
+    if part.kind is :source { edges.push((outlet(node), sink)) }
+    if part.kind is :customer { edges.push((outlet(node), customers)) }
   }
 
   network = graph.Network.from_edges(sink + 1, edges) else panic("each neighbor is a part")
   flow = network.max_flow(outlet(switch), sink, List.filled(edges.size, u32(1)))
   if flow.total < 2 { return none }
 
-  var legs = List<List<Id>>(), next_part = Map<Id, Id>()
+  var legs = List<List<Id>>(), next_node = Map<Id, Id>()
   for index, (from, to) in edges {
-    if flow.edge_flows[index] == 0 or to >= customers or part_of(from) == part_of(to) { continue }
-    if part_of(from) == switch {
-      legs.push([switch, part_of(to)])
+    if flow.edge_flows[index] == 0 or to >= customers or node_at(from) == node_at(to) { continue }
+    if node_at(from) == switch {
+      legs.push([switch, node_at(to)])
     } else {
-      next_part[part_of(from)] = part_of(to)
+      next_node[node_at(from)] = node_at(to)
     }
   }
 
   for edit leg in legs {
-    while next_part.get(leg[leg.size - 1]) is some(next) { leg.push(next) }
+    while next_node.get(leg[leg.size - 1]) is some(next) { leg.push(next) }
   }
 
   (legs[0], legs[1])
 }
 
-fn inlet(id: Id) -> Int { 2 * id }
+fn inlet(node: Id) -> Int { 2 * node }
 
-fn outlet(id: Id) -> Int { 2 * id + 1 }
+fn outlet(node: Id) -> Int { 2 * node + 1 }
 
-fn part_of(node: Int) -> Id { node / 2 }
+fn node_at(vertex: Int) -> Id { vertex / 2 }

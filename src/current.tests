@@ -67,8 +67,24 @@ test "an unloaded loop carries no current, though a customer is fed past both of
   expect samples.report(station, "open D1") == ""
 }
 
+// Whether the path leaves a bus, and later comes to one that buses alone join to it.
+fn is_shorted(circuit: Circuit, positions: Positions, path: [Id]) -> Bool {
+  others = List<Id>
+    .filled_by(circuit.parts.size, part => part)
+    .filter(part => circuit.kind(part) is not :bus)
+  blocked = positions.open.union(Set.of(others))
+  for at in 1..path.size {
+    if not blocked.has(path[at]) { continue }
+    busbar = paths.reached(circuit, blocked, :part(path[at - 1]))
+    if path[at..].any(part => busbar[part]) { return true }
+  }
+
+  false
+}
+
 // Tries every way of growing `path` at either end.
 fn can_carry(circuit: Circuit, positions: Positions, path: List<Id>) -> Bool {
+  if is_shorted(circuit, positions, path) { return false }
   is_fed = circuit.kind(path[0]) is :source
   last = path[path.size - 1]
   if is_fed and circuit.kind(last) is :source | :customer { return true }
@@ -107,6 +123,7 @@ test "it agrees with trying every path" (
   expect path.has(0) and Set.of(path).size == path.size and not positions.open.has_any(Set.of(path))
   expect circuit.kind(path[0]) is :source
     and circuit.kind(path[path.size - 1]) is :source | :customer
+  expect not is_shorted(circuit, positions, path)
   for at in 1..path.size { expect circuit.parts[path[at - 1]].neighbors.has(path[at]) }
 }
 

@@ -194,7 +194,8 @@ fn Drill.loads(self, switch: Size, open: Set<Size>) -> List<List<Size>> {
   bypasses = @yard.paths(item.wired_to[..1], item.wired_to[1..], open.union(obstacles))
   if not bypasses.is_empty() { return [] }
   while_closed = open.filter(each => each != switch)
-  @feeds(@yard.all([:source, :customer]), while_closed).filter(path => path.has(switch))
+  @feeds(@yard.all([:source, :customer]), while_closed)
+    .filter(path => path.has(switch) and not @yard.is_shorted(path))
 }
 
 fn Drill.exposures(self, item: Size, open: Set<Size>) -> List<List<Size>> {
@@ -293,6 +294,17 @@ test "any exercise has the stages, problems and paths that it would by hand" (se
       expect found.path.is_empty() == routes.is_empty()
       expect found.path.is_empty() or routes.has(station.circuit.route(found.path))
     }
+  }
+}
+
+test "an isolating switch that changes anyone's supply is always under load" (seed: u64) {
+  drill = Drill(seed)
+  station = model.read(drill.model_text())
+  for stage in rehearsal.rehearse(station, plan.read(station, drill.plan_text()), Map()) {
+    :step(numbered) = stage.point else continue
+    if station.circuit.kind(numbered.step.switch) is not :isolator { continue }
+    if stage.supply.lost.is_empty() and stage.supply.restored.is_empty() { continue }
+    expect stage.findings.any(found => found.problem == :under_load(numbered.step))
   }
 }
 

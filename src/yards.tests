@@ -121,6 +121,16 @@ pub fn Yard.paths(self, starts: [Size], ends: [Size], blocked: Set<Size>) -> Lis
   @paths_from(starts, blocked).filter(path => ends.has(end(path)))
 }
 
+// Whether the path leaves a busbar, and later comes back to it.
+pub fn Yard.is_shorted(self, path: [Size]) -> Bool {
+  others = Set.of(@parts()).difference(Set.of(@all([:bus])))
+  for at in 1..path.size {
+    if others.has(path[at]) and @paths([path[at - 1]], path[at..], others).size > 0 { return true }
+  }
+
+  false
+}
+
 fn Yard.reach(self, role: Role, blocked: Set<Size>) -> Set<Size> {
   Set.of(@paths_from(@all([role]), blocked).map(path => end(path)))
 }
