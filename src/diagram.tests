@@ -34,3 +34,8 @@ test "equipment isn't green until it's both isolated and grounded" {
   expect style_of(painted("CB1 CB2 G1"), "[T1]")?.color == :yellow
   expect style_of(painted("CB1 CB2 D1 D2"), "[T1]")?.color == :cyan
 }
+
+test "without color, a ground behind open breakers doesn't look safe" {
+  expect painted("CB1 CB2 D1 D2 G1").text().contains("═[T1]═")
+  expect not painted("CB1 CB2 G1").text().contains("═[T1]═")
+}
