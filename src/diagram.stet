@@ -26,6 +26,13 @@ table strokes(condition: Condition) -> Str {
   :grounded or :safe => "═║╔╗╚╝╠╣╦╩╬"
 }
 
+// No two conditions have the same straight wires, which are the first two characters.
+claim every one: Condition, other: Condition {
+  one == other or every at in 0..2 {
+    strokes(one).char_list()[at] != strokes(other).char_list()[at]
+  }
+}
+
 pub table style(condition: Condition) -> Style {
   :live     => Style { color: :red }
   :dead     => Style {}
