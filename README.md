@@ -10,13 +10,13 @@ That plan is an exercise: press `n` to find a problem, and `[` or `]` to move th
  Riverside 66/11 kV                                               ✗ 10 problems
 ╭ Diagram ─────────────────────────────────────────────────────────────────────╮
 │        66 kV                                11 kV        ┏━■ F1━⌂ Hospital   │
-│(North)━[L1]━● D1━□ CB1═╦═[T1]═╦═□ CB2━● D2━[BusA]━━━━━━━━┻━■ F2━⌂ School     │
+│(North)━[L1]━● D1━□ CB1╍╤╍[T1]╍╤╍□ CB2━● D2━[BusA]━━━━━━━━┻━■ F2━⌂ School     │
 │                        ▽ G1   ▼ G2           ┗━● D5━┓                        │
 │                                                     ■ TIE                    │
 │                        ▽ G3   ▽ G4           ┏━● D6━┛                        │
 │(South)━[L2]━● D3━■ CB3━┻━[T2]━┻━■ CB4━● D4━[BusB]━━━━━━━━┳━■ F3━⌂ Mill       │
 │                                                          ┗━■ F4━⌂ Village    │
-│━ live  ─ dead  ┄ isolated  ═ grounded, not isolated  ═ isolated and grounded │
+│━ live  ─ dead  ┄ isolated  ╍ grounded, not isolated  ═ isolated and grounded │
 │closed/open: ■□ breaker  ●○ isolating  ▼▽ grounding   (source)  ⌂ customer    │
 ╰──────────────────────────────────────────────────────────────────────────────╯
 ╭ Plan ─────────────────╮╭ 11. close CB1 ──────────────────────────────────────╮

@@ -20,10 +20,11 @@ const stuck_style = Style { color: :yellow, bold: true }
 // The characters for a wire, in the order of `shape`. They differ so that the diagram can be read
 // without its colors.
 table strokes(condition: Condition) -> Str {
-  :live              => "━┃┏┓┗┛┣┫┳┻╋"
-  :dead              => "─│┌┐└┘├┤┬┴┼"
-  :isolated          => "┄┆╭╮╰╯├┤┬┴┼"
-  :grounded or :safe => "═║╔╗╚╝╠╣╦╩╬"
+  :live     => "━┃┏┓┗┛┣┫┳┻╋"
+  :dead     => "─│┌┐└┘├┤┬┴┼"
+  :isolated => "┄┆╭╮╰╯├┤┬┴┼"
+  :grounded => "╍╏╒╕╘╛╞╡╤╧╪"
+  :safe     => "═║╔╗╚╝╠╣╦╩╬"
 }
 
 // No two conditions have the same straight wires, which are the first two characters.
