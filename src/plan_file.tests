@@ -54,3 +54,13 @@ test "when several trainees save at once, one succeeds and the others are told" 
     expect texts.find(io.read_text("a.plan")) == outcomes.find(true)
   })
 }
+
+test "a save that fails at its last sync can be tried again" {
+  run_as_written()
+  var (file, revised) = reordered("open F1\nopen F2\n")
+  Fs.syncs_before_failure = 1
+  expect file.save(revised) fails :inaccessible(_)
+  Fs.syncs_before_failure = none
+  file.save(revised)
+  expect io.read_text("a.plan") == "open F2\nopen F1\n"
+}
