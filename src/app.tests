@@ -112,3 +112,25 @@ test "no mix of moving, undoing, saving and loading loses a line" (draft: Draft,
     expect io.read_text("a.plan") == contents(paper.on_disk)
   }
 }
+
+test "wherever a save fails, the app doesn't take it as saved, and the next one works" {
+  run_as_written()
+  io.save("a.plan", "open F1\nopen F2\nopen F3\n")
+  var app = App(riverside(), plan_file.load("a.plan", riverside()))
+  app.select(1)
+  app.move_step(:later)
+  Fs.failing_changes = [each(0..10)]
+  app.save()
+  Fs.failing_changes = []
+
+  match each(0..3) {
+    0 => app.undo()
+    1 => app.move_step(:later)
+    else => {}
+  }
+
+  shown = contents(app.plan.lines.map(line => line.text))
+  if app.is_saved() { expect io.read_text("a.plan") == shown }
+  app.save()
+  expect app.is_saved() and io.read_text("a.plan") == shown
+}
