@@ -95,7 +95,7 @@ pub fn App.undo(edit self) {
   @rehearse(version.plan.value, version.stuck)
 }
 
-pub fn App.is_saved(self) -> Bool { @plan == @file.plan }
+pub fn App.is_saved(self) -> Bool { @file.holds(@plan) }
 
 pub fn App.save(edit self) {
   @file.save(@plan) catch e {

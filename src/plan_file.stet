@@ -5,7 +5,12 @@ import ./model { Model }
 import ./plan { Plan }
 
 // The file as it was when it was last read or saved.
-pub type PlanFile { path: Path, contents: Text, pub readonly plan: Plan }
+pub type PlanFile {
+  path: Path,
+  contents: Text,
+  pub readonly plan: Plan,
+  unconfirmed: Set<Text> = Set(),  // what failed saves since then may have left in it
+}
 
 pub type Problem = inaccessible(io.Error) | invalid(Mistake) | changed
 
@@ -25,16 +30,23 @@ pub fn load(path: Path, model: Model) -> PlanFile {
 
 pub fn PlanFile.reload(edit self, model: Model) { self = load(@path, model) }
 
+pub fn PlanFile.holds(self, wanted: Plan) -> Bool { wanted == @plan and @unconfirmed.is_empty() }
+
 // It won't overwrite what someone else has written since the file was read.
 pub fn PlanFile.save(edit self, revised: Plan) {
   ending = if @contents.contains("\r\n") { "\r\n" } else { "\n" }
   contents = revised.lines.map(line => line.text + ending).join("")
   io.update(@path, found => {
-    if found is some(bytes) and bytes != @contents.bytes { fail Problem.changed }
+    if found is some(bytes) and not @recognizes(bytes) { fail Problem.changed }
     copy contents.bytes
   }) catch io.Error(e) {
+    if contents != @contents { @unconfirmed.add(contents) }
     fail Problem.inaccessible(e)
   }
 
-  (@contents, @plan) = (contents, revised)
+  (@contents, @plan, @unconfirmed) = (contents, revised, Set())
+}
+
+fn PlanFile.recognizes(self, found: [u8]) -> Bool {
+  found == @contents.bytes or @unconfirmed.any(text => found == text.bytes)
 }
