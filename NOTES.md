@@ -27,4 +27,5 @@
 - Names are one word, and case matters. A model with a loose wire, a tab or another control character within its diagram, or a switch with the wrong number of wires, is refused.
 - A return that wasn't written follows the outage as that's reordered. Moving a step in it, into it or out of it writes it into the plan.
 - A comment beside a step moves with it, and one on its own line stays.
+- A plan that came through a pipe can't be saved or loaded again.
 - Saving is refused if someone else has changed the file since it was read. If the disk fails a save of my changes, the plan counts as unsaved until it's saved or loaded, even after an undo. `q` asks about unsaved changes, and Ctrl-C doesn't.

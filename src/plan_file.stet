@@ -28,7 +28,15 @@ pub fn load(path: Path, model: Model) -> PlanFile {
   PlanFile { path, contents, plan: written }
 }
 
-pub fn PlanFile.reload(edit self, model: Model) { self = load(@path, model) }
+pub fn PlanFile.reload(edit self, model: Model) {
+  // A pipe can only be read once. Waiting for more would freeze the screen.
+  found = io.stat(@path) catch e { fail Problem.inaccessible(e) }
+  if found is some(stat) and stat.kind is not (:file | :folder) {
+    fail Problem.inaccessible(io.error(@path, :not_file))
+  }
+
+  self = load(@path, model)
+}
 
 pub fn PlanFile.holds(self, wanted: Plan) -> Bool { wanted == @plan and @unconfirmed.is_empty() }
 
