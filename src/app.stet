@@ -75,6 +75,8 @@ pub fn App.trace_next(edit self) {
 
 // Moves the selected step by one row, and keeps it selected.
 pub fn App.move_step(edit self, way: Way) {
+  claim @stuck == old @stuck
+
   :step(numbered) = @stage().point else return
   var moved = @plan
   if not moved.move_step(@model.value, numbered.line, way) { return }
@@ -84,6 +86,13 @@ pub fn App.move_step(edit self, way: Way) {
 
 // With no position, it frees the breaker.
 pub fn App.set_stuck(edit self, breaker: Id, position: Position?) {
+  // It changes this breaker's mark, and neither another's nor the plan.
+  claim every id: Id {
+    @stuck.get(id) == if id == breaker { position } else { (old @stuck).get(id) }
+  }
+
+  claim @plan == old @plan
+
   var stuck = @stuck.filter((id, _) => id != breaker)
   if position is some(held) { stuck[breaker] = held }
   if stuck != @stuck { @revise(@plan, stuck) }
@@ -107,6 +116,8 @@ pub fn App.save(edit self) {
 }
 
 pub fn App.reload(edit self) {
+  claim @stuck == old @stuck
+
   @file.reload(@model.value) catch e {
     @notice = "Not loaded: {e.describe()}."
     return

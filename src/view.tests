@@ -126,6 +126,13 @@ test "a breaker can stick on the way back into service" {
   expect desk.press("n").contains("CB1 is stuck, and didn't close.")
 }
 
+test "breakers stay stuck while others are marked, steps are moved and the plan is loaded" {
+  var desk = Desk(samples.outage_text)
+  expect desk.press("jjsc").contains("CB2 is stuck, and didn't open.")
+  screen = desk.press("kso{each("", "]", "l")}s")
+  expect screen.contains("CB2 is stuck closed") and screen.contains("TIE is stuck open")
+}
+
 test "a model may have no breakers" {
   var desk = Desk("", "source S\ncustomer C\ndiagram\n[S]-[C]")
   expect desk.press("sc").contains("This model has no breakers.")
