@@ -94,7 +94,8 @@ pub fn Plan.move_step(edit self, model: Model, line: Size, way: Way) -> Bool {
   claim is_permutation(@lines, old @lines)
     or is_permutation(@lines, (old self).with_return(model).lines)
 
-  // It changes places with the next action that way, and is only refused if there's none.
+  // It changes places with the next action that way, and is only refused if there's none. No other
+  // line moves, and the return is only written if one of the two is in it.
   spec full = (old self).with_return(model).lines
   claim result == any other in 0..full.size { is_action_ahead(full, line, way, other) }
   claim if result {
@@ -103,6 +104,9 @@ pub fn Plan.move_step(edit self, model: Model, line: Size, way: Way) -> Bool {
         and line < min(@lines.size, full.size)
         and @lines[other] == full[line]
         and @lines[line] == full[other]
+        and @lines.size
+          == if max(line, other) < (old @lines).size { (old @lines).size } else { full.size }
+        and every at in 0..@lines.size { at == line or at == other or @lines[at] == full[at] }
     }
   }
 
