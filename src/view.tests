@@ -194,3 +194,15 @@ test "any keys, on a screen of any size, leave a stage selected" (
   _ = desk.frame()
   expect desk.app.selected < desk.app.stages.value.size
 }
+
+test "the legend has the diagram's own strokes, colors and symbols" {
+  var desk = Desk("")
+  frame = desk.frame()
+  runs = frame.runs().flat_map(row => row)
+  for condition in Condition.all {
+    entry = "{diagram.swatch(condition)} {condition.label}"
+    expect runs.first_where(run => run.text.contains(entry))?.style == diagram.style(condition)
+  }
+
+  expect frame.text().contains("closed/open: ■□ breaker  ●○ isolating  ▼▽ grounding")
+}
