@@ -12,9 +12,9 @@ pub const mistakes_text: Str = embed "../examples/t1-mistakes.plan"
 const hilltop_text: Str = embed "../examples/hilltop.model"
 
 // The Riverside model, with these lines in place of its own rules.
-pub fn riverside(rules: Str = "") -> Model {
-  model.read(rules + "\n" + riverside_text.replace("\nrule", "\n#"))
-}
+pub fn riverside(rules: Str = "") -> Model { model.read(riverside_with(rules)) }
+
+pub fn riverside_with(rules: Str) -> Text { rules + "\n" + riverside_text.replace("\nrule", "\n#") }
 
 pub fn hilltop() -> Model { model.read(hilltop_text) }
 
