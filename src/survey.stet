@@ -1,6 +1,6 @@
 // Works out what's live, dead, isolated or grounded.
 import ./circuit { Circuit, Id, Positions }
-import ./paths { are_joined }
+import ./paths { Route, are_joined, is_path }
 
 pub table Condition | label: Str               | is_isolated: Bool | is_grounded: Bool {
   live              | "live"                   | false             | false
@@ -24,8 +24,30 @@ pub spec fn is_live(circuit: Circuit, positions: Positions, id: Id) -> Bool {
   are_joined(circuit, positions.open, :kind(:source), :part(id))
 }
 
+// A part that a ground doesn't count through needs one on every wire that touches it.
 pub spec fn is_grounded(circuit: Circuit, positions: Positions, id: Id) -> Bool {
-  are_joined(circuit, positions.open, :kind(:ground), :part(id))
+  if is_barrier(circuit, id) {
+    wires = circuit.parts[id].neighbors
+    positions.at(id) is :closed
+      and wires.size > 0
+      and every wire in wires { has_direct_ground(circuit, positions, wire) }
+  } else {
+    has_direct_ground(circuit, positions, id)
+  }
+}
+
+pub spec fn is_barrier(circuit: Circuit, id: Id) -> Bool {
+  id < circuit.parts.size and circuit.kind(id) is :breaker | :transformer | :customer
+}
+
+spec fn has_direct_ground(circuit: Circuit, positions: Positions, id: Id) -> Bool {
+  any route: Route { is_direct_ground(circuit, positions, id, route.path) }
+}
+
+// Whether `path` is a closed one from a grounding switch to the part, with no barrier on it.
+spec fn is_direct_ground(circuit: Circuit, positions: Positions, id: Id, path: [Id]) -> Bool {
+  is_path(circuit, positions.open, :kind(:ground), :part(id), path)
+    and every at in 0..path.size { not is_barrier(circuit, path[at]) }
 }
 
 // No source reaches the part, and none would if every breaker closed.
@@ -44,7 +66,7 @@ pub fn conditions(circuit: Circuit, positions: Positions) -> List<Condition> {
 
   claim every id in 0..result.size {
     if result[id] is not :live {
-      result[id].is_grounded == are_joined(circuit, positions.open, :kind(:ground), :part(id))
+      result[id].is_grounded == is_grounded(circuit, positions, id)
         and result[id].is_isolated
           != are_joined(circuit, gaps(circuit, positions), :kind(:source), :part(id))
     }

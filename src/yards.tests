@@ -139,9 +139,18 @@ pub fn Yard.without_breakers(self, open: Set<Size>) -> Set<Size> {
   open.difference(Set.of(@all([:breaker])))
 }
 
+// What a ground doesn't count through.
+pub fn Yard.barriers(self) -> List<Size> { @all([:breaker, :transformer, :customer]) }
+
+fn Yard.grounded(self, open: Set<Size>) -> Set<Size> {
+  held = @reach(:ground, open.union(Set.of(@barriers())))
+  closed = @barriers().filter(item => not open.has(item))
+  held.union(Set.of(closed.filter(item => held.has_all(Set.of(@items[item].wired_to)))))
+}
+
 // Returns what each item should be labeled.
 pub fn Yard.labels(self, open: Set<Size>) -> List<Text> {
-  (live, grounded) = (@reach(:source, open), @reach(:ground, open))
+  (live, grounded) = (@reach(:source, open), @grounded(open))
   exposed = @reach(:source, @without_breakers(open))
   List<Text>.filled_by(@items.size, item => match (exposed.has(item), grounded.has(item)) {
     _ if live.has(item) => "live"
@@ -165,5 +174,23 @@ test "a substation that's drawn and read back conducts as it was built to" (seed
     part = id(station, name(item))
     expect station.circuit.kind(part).name == yard.items[item].role.name
     expect found[part].label == labels[item]
+  }
+}
+
+// A transformer's winding or a customer's wiring may be broken, just as a breaker may trip.
+test "no ground is lost if a breaker, a transformer or a customer stops conducting" (seed: u64) {
+  var rng = random.new(seed)
+  yard = Yard(edit rng)
+  station = model.read(yard.model_text())
+  thrown = yard.all([:breaker, :isolator, :ground]).filter(_ => rng.chance(0.5))
+  positions = samples.switched(station, names(thrown, " "))
+  before = survey.conditions(station.circuit, positions)
+  for item in yard.barriers() {
+    broken = id(station, name(item))
+    var tripped = copy positions
+    tripped.set(broken, :open)
+    for part, after in survey.conditions(station.circuit, tripped) {
+      if before[part].is_grounded and part != broken { expect after.is_grounded }
+    }
   }
 }
