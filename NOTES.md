@@ -5,20 +5,20 @@
 - **Is an isolating switch stopped when it's moved under load?** The spec only stops a step that connects a source to ground. So this one is a violation, but it's carried out, and the trainee sees who loses supply.
 - **Does a stopped step end the rehearsal?** No. Its switch stays where it was, the plan fails, and the later steps are rehearsed from there.
 - **Does a closed switch short out a line or a transformer beside it?** Here it doesn't, so that equipment's isolating switches still count as under load. A busbar does short it out. This errs toward failing a plan.
-- **Does a ground count through a closed breaker or a transformer?** Here it does, so one ground turns both sides green, and allows work on either. A stricter rule would ask for a ground on each side.
 
 ## Rules that must always hold
-1. A source is never connected to ground. A step that would do it is stopped, and I'm shown the path.
+1. A source is never connected to ground. A step that would do it, through anything at all, is stopped, and I'm shown the path.
 2. Nothing is labeled isolated while a closed path joins it to a source.
 3. Every customer who loses supply is listed at the step that did it, and nobody else is.
 4. A stuck breaker never leaves the position that it's stuck in, and a step moves no switch but its own.
 5. A plan doesn't pass if it breaks an instructor's rule, or moves an isolating switch under load.
 6. Reordering or saving my plan never loses a step or a comment.
+7. Nothing is shown as grounded, or passes as grounded for work, on a ground that reaches it only through a breaker, a transformer or a customer.
 
 ## Other rules
 - An isolating switch carries current if it's on a closed path from a source to a customer or to another source, even when a parallel feed would keep everyone supplied. It may still be moved while buses and closed switches alone bypass it. A loop through a source, a customer, a line or a transformer isn't a bypass.
 - Wires and buses that touch are one busbar, and it doesn't matter where along it a part taps in. No current goes round a loop back to the busbar that it left.
-- Everything but an open switch conducts, so a customer with two feeds joins them.
+- Everything but an open switch conducts, so a customer with two feeds joins them. That goes for what's live or isolated, supply, current, stopping a step and every rule but a ground for work.
 - An unloaded line or transformer draws no current. An instructor who thinks otherwise writes an `only when` rule.
 - A loss of supply is always listed, and marked `!` in the plan. It fails the plan only if a rule protects that customer.
 - A broken rule counts once, at the step that breaks it, and is shown as still wrong until it's mended. One that normal service breaks is reported before the first step.

@@ -10,7 +10,7 @@ That plan is an exercise: press `n` to find a problem, and `[` or `]` to move th
  Riverside 66/11 kV                                               ✗ 10 problems
 ╭ Diagram ─────────────────────────────────────────────────────────────────────╮
 │        66 kV                                11 kV        ┏━■ F1━⌂ Hospital   │
-│(North)━[L1]━● D1━□ CB1╍╤╍[T1]╍╤╍□ CB2━● D2━[BusA]━━━━━━━━┻━■ F2━⌂ School     │
+│(North)━[L1]━● D1━□ CB1─┬─[T1]╍╤╍□ CB2━● D2━[BusA]━━━━━━━━┻━■ F2━⌂ School     │
 │                        ▽ G1   ▼ G2           ┗━● D5━┓                        │
 │                                                     ■ TIE                    │
 │                        ▽ G3   ▽ G4           ┏━● D6━┛                        │
@@ -24,7 +24,7 @@ That plan is an exercise: press `n` to find a problem, and `[` or `]` to move th
 │✓ 7. close G2          ││North → L1 → D1 → CB1 → T1 → G2                      │
 │✓ Work, then return    ││Still wrong: G2 grounds equipment that isn't         │
 │✓ 8. open G1          ┃││isolated.                                            │
-│✗ 9. close D1         ┃││Now grounded, not isolated: T1                       │
+│✗ 9. close D1         ┃││Now dead: T1                                         │
 │✓ 10. close D2         ││                                                     │
 │✗ 11. close CB1        ││                                                     │
 ╰───────────────────────╯╰─────────────────────────────────────────────────────╯
@@ -74,6 +74,8 @@ diagram
                 [G]
 ```
 The kinds are `source`, `customer`, `line`, `transformer`, `bus`, `breaker`, `isolator` and `ground`, each followed by any number of names. All that follows `diagram` is the drawing, and that's also the wiring. `-` and `|` are wires, `+` joins whatever leads to it on any side, `-|-` crosses without touching, and quotes hold a caption.
+
+**A transformer needs a grounding switch on each side.** A ground holds along wires, buses, lines and closed isolating switches. It doesn't count through a breaker, even a closed or stuck one, or through a transformer or a customer. A transformer, a customer or a closed breaker is itself grounded only when every wire that touches it is.
 
 | After `rule` | It's broken when |
 |-|-|

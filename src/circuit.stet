@@ -14,6 +14,9 @@ pub table Kind | noun: Str          | wires: Size? {
 
 pub fn Kind.is_switch(self) -> Bool { self is :breaker | :isolator | :ground }
 
+// These conduct, but a crew can't rely on a ground that lies beyond one.
+pub fn Kind.is_barrier(self) -> Bool { self is :breaker | :transformer | :customer }
+
 // A part's place in `Circuit.parts`, which is also the place of its spot in the drawing.
 pub type Id = Size
 

@@ -17,13 +17,13 @@ fn style_of(frame: Frame, text: Str) -> Style? {
 }
 
 test "the diagram is drawn with lines, which show their condition" {
-  lines = painted("TIE CB1 CB2 D1 D2 G1").text().lines().map(line => copy line.trim())
+  lines = painted("TIE CB1 CB2 D1 D2 G1 G2").text().lines().map(line => copy line.trim())
   expect lines[1] == "(North)━[L1]━○ D1┄□ CB1═╦═[T1]═╦═□ CB2┄○ D2━[BusA]━━━━━━━━┻━■ F2━⌂ School"
-  expect lines[2] == "▼ G1   ▽ G2           ┗━● D5━┓"
+  expect lines[2] == "▼ G1   ▼ G2           ┗━● D5━┓"
 }
 
 test "equipment has the color of its condition" {
-  frame = painted("CB1 CB2 D1 D2 G1")
+  frame = painted("CB1 CB2 D1 D2 G1 G2")
   expect style_of(frame, "[T2]")?.color == :red
   expect style_of(frame, "[T1]")?.color == :green
   expect style_of(frame, "[BusA]")?.color == :usual
@@ -31,11 +31,11 @@ test "equipment has the color of its condition" {
 }
 
 test "equipment isn't green until it's both isolated and grounded" {
-  expect style_of(painted("CB1 CB2 G1"), "[T1]")?.color == :yellow
+  expect style_of(painted("CB1 CB2 G1 G2"), "[T1]")?.color == :yellow
   expect style_of(painted("CB1 CB2 D1 D2"), "[T1]")?.color == :cyan
 }
 
 test "without color, a ground behind open breakers doesn't look safe" {
-  expect painted("CB1 CB2 D1 D2 G1").text().contains("═[T1]═")
-  expect not painted("CB1 CB2 G1").text().contains("═[T1]═")
+  expect painted("CB1 CB2 D1 D2 G1 G2").text().contains("═[T1]═")
+  expect not painted("CB1 CB2 G1 G2").text().contains("═[T1]═")
 }

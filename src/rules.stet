@@ -153,7 +153,7 @@ fn Worksite.check(self, circuit: Circuit, positions: Positions) -> Finding? {
     }
   }
 
-  is_grounded = paths.reached(circuit, positions.open, :kind(:ground))
+  is_grounded = survey.grounding(circuit, positions)
   if @needs_ground and not sides.all(side => is_grounded[side]) {
     return Finding { problem: :not_grounded(@part) }
   }

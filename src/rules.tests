@@ -56,7 +56,7 @@ test "work on a switch needs both of its sides isolated" {
     == "work: D5 isn't isolated for the work. North L1 D1 CB1 T1 CB2 D2 BusA"
 }
 
-test "work on an open switch needs a ground on each of its sides" {
+test "work on a breaker needs a ground on each of its sides, even if it's closed" {
   station = model.read("""
     source S
     isolator D
@@ -72,7 +72,8 @@ test "work on an open switch needs a ground on each of its sides" {
   one_ground = each("close G1", "close G2")
   expect report(station, "open CB; open D; {one_ground}") == "work: CB isn't grounded for the work."
   expect report(station, "open CB; open D; close G1; close G2") == ""
-  expect report(station, "open D; {one_ground}") == ""
+  expect report(station, "open D; {one_ground}") == "work: CB isn't grounded for the work."
+  expect report(station, "open D; close G1; close G2") == ""
 }
 
 test "a rule that normal service breaks is reported at the start" {

@@ -74,8 +74,45 @@ pub fn conditions(circuit: Circuit, positions: Positions) -> List<Condition> {
 
   live = paths.reached(circuit, positions.open, :kind(:source))
   exposed = paths.reached(circuit, gaps(circuit, positions), :kind(:source))
-  grounded = paths.reached(circuit, positions.open, :kind(:ground))
+  grounded = grounding(circuit, positions)
   List.filled_by(circuit.parts.size, id => condition(live[id], exposed[id], grounded[id]))
+}
+
+// Returns whether each part is grounded.
+pub fn grounding(circuit: Circuit, positions: Positions) -> List<Bool> {
+  claim result.size == circuit.parts.size
+  claim every id in 0..result.size { result[id] == is_grounded(circuit, positions, id) }
+
+  held = direct_grounding(circuit, positions)
+  List.filled_by(circuit.parts.size, id => {
+    if not circuit.kind(id).is_barrier() { return held[id] }
+    wires = circuit.parts[id].neighbors
+    positions.at(id) is :closed and not wires.is_empty() and wires.all(wire => held[wire])
+  })
+}
+
+fn direct_grounding(circuit: Circuit, positions: Positions) -> List<Bool> {
+  claim result.size == circuit.parts.size
+  claim every id in 0..result.size { result[id] == has_direct_ground(circuit, positions, id) }
+
+  var blocked = positions.open
+  for id, part in circuit.parts {
+    invariant every other in 0..circuit.parts.size {
+      blocked.has(other)
+        == (positions.open.has(other) or (other < id and is_barrier(circuit, other)))
+    }
+
+    if part.kind.is_barrier() { blocked.add(id) }
+  }
+
+  prove every id in 0..circuit.parts.size {
+    every route: Route {
+      is_direct_ground(circuit, positions, id, route.path)
+        == is_path(circuit, blocked, :kind(:ground), :part(id), route.path)
+    }
+  }
+
+  paths.reached(circuit, blocked, :kind(:ground))
 }
 
 table condition(live: Bool, exposed: Bool, grounded: Bool) -> Condition {

@@ -9,7 +9,8 @@ test "a transformer goes from live to safe" {
   expect condition_of("T1", "") is :live
   expect condition_of("T1", "CB1 CB2") is :dead
   expect condition_of("T1", "CB1 CB2 D1 D2") is :isolated
-  expect condition_of("T1", "CB1 CB2 D1 D2 G1") is :safe
+  expect condition_of("T1", "CB1 CB2 D1 D2 G1") is :isolated
+  expect condition_of("T1", "CB1 CB2 D1 D2 G1 G2") is :safe
 }
 
 test "a transformer can be fed backward through the tie" {
@@ -18,6 +19,6 @@ test "a transformer can be fed backward through the tie" {
 
 test "an open breaker isn't isolation, however far away it is" {
   expect condition_of("T1", "CB1 D1") is :dead
-  expect condition_of("T1", "CB1 D1 G1") is :grounded
+  expect condition_of("T1", "CB1 D1 G1 G2") is :grounded
   expect condition_of("T1", "CB1 D1 D6") is :isolated
 }

@@ -67,7 +67,7 @@ test "a step that cuts a customer off is marked, even in a plan that passes" {
 }
 
 test "equipment that's grounded behind an open breaker isn't called isolated" {
-  var desk = Desk("close TIE; open CB2; open CB1; close G1")
+  var desk = Desk("close TIE; open CB2; open CB1; close G1; close G2")
   screen = desk.press("r")
   expect screen.contains("Now grounded, not isolated: T1") and not screen.contains("Now isolated")
 }
@@ -157,7 +157,7 @@ test "p traces each of a step's paths in turn" {
 }
 
 test "moving a step mends the plan and its return, and can be undone" {
-  var desk = Desk("close TIE; open D2; open CB2; open CB1; open D1; close G1")
+  var desk = Desk("close TIE; open D2; open CB2; open CB1; open D1; close G1; close G2")
   expect desk.press("n").contains("✗ 2. open D2")
   var screen = desk.press("]")
   expect screen.contains("The plan passes") and screen.contains("╭ 3. open D2")
