@@ -22,7 +22,8 @@
 - An unloaded line or transformer draws no current. An instructor who thinks otherwise writes an `only when` rule.
 - A loss of supply is always listed, and marked `!` in the plan. It fails the plan only if a rule protects that customer.
 - A broken rule counts once, at the step that breaks it, and is shown as still wrong until it's mended. One that normal service breaks is reported before the first step.
-- The path for a customer is the feed that they lost. For an `only when` rule it's the wiring between the two switches. A problem that's only about where a switch stands, such as a missing ground, has none.
+- The path for a customer is the feed that they lost. For an `only when` rule it's the wiring between the two switches. A problem that's only about where a switch stands has none.
+- If isolated work lacks a ground, and a closed path joins an ungrounded side of it to a closed grounding switch, that path is shown from that side, and the problem names the first breaker, transformer or customer on it. With no such path, it names nothing and has no path. Either way it's one problem.
 - A breaker that's stuck open can still open, but can't close again, and the other way around. So one can fail on the return to service. Stuck marks aren't saved.
 - Work on a switch needs both of its sides isolated, and both grounded if the rule asks for a ground.
 - Lines end with LF or CR LF. A model or a plan with any other line break between its words is refused. Saving ends every line with CR LF if any had it, and drops a byte-order mark.

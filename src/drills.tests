@@ -1,7 +1,8 @@
 // Makes up whole exercises, with a yard, rules, a plan and stuck breakers, and rehearses them
 // slowly by the rules in README.md and NOTES.md. The program gets them as text, and has to agree.
 import random { Rng }
-import ./circuit { Position }
+import ./circuit { Position, Positions }
+import ./finding { Finding }
 import ./model { Model }
 import ./plan
 import ./rehearsal
@@ -36,6 +37,14 @@ pub data Expected {
 
 // The words for each problem, with all the paths that could fairly be shown for it.
 pub type Problems = Map<Text, List<List<Size>>>
+
+// The barrier that a problem names depends on which path is shown, so `Problems` leaves it out.
+const before_barrier = " count through "
+
+pub fn without_barrier(words: Str) -> Text {
+  (start, some(_)) = words.cut_text(before_barrier) else return words
+  "{start}{before_barrier}…"
+}
 
 pub fn Drill.new(seed: u64) -> Drill {
   var rng = random.new(seed)
@@ -208,7 +217,7 @@ fn Drill.work_problems(self, open: Set<Size>) -> Problems {
   labels = @yard.labels(open)
   for part, needs_ground in @worksites {
     item = @yard.items[part]
-    sides: List<Size> = if item.role is :breaker | :isolator | :ground {
+    var sides: List<Size> = if item.role is :breaker | :isolator | :ground {
       item.wired_to
     } else {
       [part]
@@ -218,7 +227,11 @@ fn Drill.work_problems(self, open: Set<Size>) -> Problems {
     if not paths.is_empty() {
       problems["{name(part)} isn't isolated for the work."] = paths
     } else if needs_ground and sides.any(side => labels[side] != "isolated and grounded") {
-      problems["{name(part)} isn't grounded for the work."] = []
+      if item.role is :transformer | :customer { sides = item.wired_to }
+      ungrounded = sides.filter(side => labels[side] != "isolated and grounded")
+      beyond = @yard.paths(ungrounded, @yard.all([:ground]), open)
+      reason = if beyond.is_empty() { "." } else { ": a ground doesn't count through …" }
+      problems["{name(part)} isn't grounded for the work{reason}"] = beyond
     }
   }
 
@@ -276,6 +289,24 @@ pub fn Drill.routes(self, paths: [List<Size>]) -> List<Text> {
   paths.map(path => names(path.filter(item => @yard.items[item].role is not :tap), " → "))
 }
 
+fn Drill.first_barrier(self, path: [Size]) -> Size {
+  path.first_where(item => @yard.barriers().has(item)) else panic("the path has a barrier")
+}
+
+fn Drill.check_findings(self, station: Model, findings: [Finding], expected: Problems) {
+  problems = findings.map(found => found.problem.describe(station.circuit))
+  expect problems.map(words => without_barrier(words)).sorted() == expected.keys().sorted()
+  for index, found in findings {
+    paths = expected.get(without_barrier(problems[index])) else panic("it was expected")
+    expect found.path.is_empty() == paths.is_empty()
+    if paths.is_empty() { continue }
+    at = @routes(paths).find(station.circuit.route(found.path)) else panic("the path is a fair one")
+    if problems[index].cut_text(before_barrier) is (_, some(named)) {
+      expect named == "{name(@first_barrier(paths[at]))}."
+    }
+  }
+}
+
 test "any exercise has the stages, problems and paths that it would by hand" (seed: u64) {
   drill = Drill(seed)
   station = model.read(drill.model_text())
@@ -286,14 +317,50 @@ test "any exercise has the stages, problems and paths that it would by hand" (se
     stage = stages[at]
     expect stage.positions.open == Set.of(expected.open.map(item => id(station, name(item))))
     expect station.circuit.names(stage.supply.lost) == names(expected.lost)
+    drill.check_findings(station, stage.findings, expected.problems)
+  }
+}
 
-    problems = stage.findings.map(found => found.problem.describe(station.circuit))
-    expect problems.sorted() == expected.problems.keys().sorted()
-    for index, found in stage.findings {
-      routes = drill.routes(expected.problems.get(problems[index]) else panic("it was expected"))
-      expect found.path.is_empty() == routes.is_empty()
-      expect found.path.is_empty() or routes.has(station.circuit.route(found.path))
+// A plan seldom gets as far as grounding isolated work, so this throws the switches at random, and
+// asks for work on every part. It returns several sets of open switches.
+fn work_everywhere(seed: u64) -> (Drill, List<Set<Size>>) {
+  var rng = random.new(seed)
+  yard = Yard(edit rng)
+  draws = List.filled_by(8, _ => {
+    isolators = yard.all([:isolator]).filter(_ => rng.chance(0.6))
+    Set.of(isolators + yard.all([:breaker, :ground]).filter(_ => rng.chance(0.3)))
+  })
+
+  (Drill { yard, worksites: Map.of(yard.parts(), part => (part, true)) }, draws)
+}
+
+test "work on any part is judged as it would be by hand, wherever the grounds are" (seed: u64) {
+  (drill, draws) = work_everywhere(seed)
+  station = model.read(drill.model_text())
+  for open in draws {
+    positions = Positions { open: Set.of(open.map(item => id(station, name(item)))) }
+    findings = station.rules.check_work(station.circuit, positions)
+    drill.check_findings(station, findings, drill.work_problems(open))
+  }
+}
+
+test "that work is often ready, or has no ground, or has one beyond each kind of barrier" {
+  var outcomes = Map<Text, Int>()
+  for seed in 0..300 {
+    (drill, draws) = work_everywhere(u64(seed))
+    for problems in draws.map(open => drill.work_problems(open)) {
+      if problems.size < drill.worksites.size { outcomes.increment("ready") }
+      for words, paths in problems {
+        if words.ends_with("grounded for the work.") { outcomes.increment("no ground") }
+        if words.contains(before_barrier) {
+          outcomes.increment(drill.yard.items[drill.first_barrier(paths[0])].role.name)
+        }
+      }
     }
+  }
+
+  for outcome in ["ready", "no ground", "breaker", "transformer", "customer"] {
+    expect (outcomes.get(outcome) else 0) >= 10
   }
 }
 

@@ -14,6 +14,7 @@ pub type Problem =
   | out_of_order(Interlock)
   | not_isolated(Id)
   | not_grounded(Id)
+  | ground_beyond(part: Id, barrier: Id)
 
 // `path` is the path behind the problem. It's empty if the problem is only where a switch stands.
 pub data Finding { problem: Problem, path: List<Id> = [] }
@@ -37,5 +38,9 @@ pub fn Problem.describe(self, circuit: Circuit) -> Text {
     }
     :not_isolated(part) => "{circuit.name(part)} isn't isolated for the work."
     :not_grounded(part) => "{circuit.name(part)} isn't grounded for the work."
+    :ground_beyond(part, barrier) => {
+      reason = "a ground doesn't count through {circuit.name(barrier)}"
+      "{circuit.name(part)} isn't grounded for the work: {reason}."
+    }
   }
 }

@@ -155,10 +155,36 @@ fn Worksite.check(self, circuit: Circuit, positions: Positions) -> Finding? {
 
   is_grounded = survey.grounding(circuit, positions)
   if @needs_ground and not sides.all(side => is_grounded[side]) {
-    return Finding { problem: :not_grounded(@part) }
+    return missing_ground(circuit, positions, is_grounded, @part)
   }
 
   none
+}
+
+// Finds the path from an ungrounded side of the part to a ground that doesn't count, if there's
+// one.
+fn missing_ground(
+  circuit: Circuit,
+  positions: Positions,
+  is_grounded: [Bool],
+  part: Id,
+) -> Finding {
+  kind = circuit.kind(part)
+  sides: List<Id> = if kind.is_switch() or kind.is_barrier() {
+    circuit.parts[part].neighbors
+  } else {
+    [part]
+  }
+
+  for side in sides {
+    if is_grounded[side] { continue }
+    path = paths.find(circuit, positions.open, :part(side), :kind(:ground)) else continue
+    barrier = path.first_where(id => circuit.kind(id).is_barrier())
+      else panic("a side with a clear path to ground is grounded")
+    return Finding { problem: :ground_beyond(part, barrier), path }
+  }
+
+  Finding { problem: :not_grounded(part) }
 }
 
 // Returns the path that keeps a part from being isolated: a closed one from a source if there is

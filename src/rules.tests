@@ -69,11 +69,32 @@ test "work on a breaker needs a ground on each of its sides, even if it's closed
            [G1]   [G2]
     """)
 
-  one_ground = each("close G1", "close G2")
-  expect report(station, "open CB; open D; {one_ground}") == "work: CB isn't grounded for the work."
+  ground = each("G1", "G2")
+  expect report(station, "open CB; open D; close {ground}")
+    == "work: CB isn't grounded for the work."
   expect report(station, "open CB; open D; close G1; close G2") == ""
-  expect report(station, "open D; {one_ground}") == "work: CB isn't grounded for the work."
+  expect report(station, "open D; close {ground}")
+    == "work: CB isn't grounded for the work: a ground doesn't count through CB. CB {ground}"
   expect report(station, "open D; close G1; close G2") == ""
+}
+
+test "the path to a ground that doesn't count may begin at either side of an open switch" {
+  station = model.read("""
+    source S
+    isolator D1 D2
+    transformer T1 T2
+    ground G1 G2
+    open G1 G2
+    rule isolate and ground D2 for work
+    diagram
+    [S]-[D1]-+-[T1]-[D2]-[T2]-+
+            [G1]             [G2]
+    """)
+
+  (ground, barrier) = each(("G1", "T1"), ("G2", "T2"))
+  reason = "a ground doesn't count through {barrier}"
+  expect report(station, "open D1; open D2; close {ground}")
+    == "work: D2 isn't grounded for the work: {reason}. {barrier} {ground}"
 }
 
 test "a rule that normal service breaks is reported at the start" {

@@ -3,7 +3,7 @@ import system { FakeDisk }
 import extra/term_ui as ui
 import extra/tui { Frame, Style }
 import ./app { App }
-import ./drills { Drill, Expected }
+import ./drills { Drill, Expected, without_barrier }
 import ./model
 import ./plan_file
 import ./view
@@ -24,7 +24,7 @@ fn press(edit app: App, edit session: ui.Session, typed: Str) -> Screen {
   for row in rows[top + 1..] {
     [_, step, _, detail, _] = row.split_text("│").list() else break
     if not step.is_blank() { screen.steps.push(step.trim()) }
-    if not detail.is_blank() { screen.details.push(detail.trim()) }
+    if not detail.is_blank() { screen.details.push(without_barrier(detail.trim())) }
   }
 
   screen
