@@ -218,6 +218,20 @@ test "breakers stay stuck while others are marked, steps are moved and the plan 
   expect screen.contains("CB2 is stuck closed") and screen.contains("TIE is stuck open")
 }
 
+fn Desk.heading(edit self, columns: Size) -> Text {
+  @session.resize((columns, 24))
+  @frame().text().lines()[0].trim()
+}
+
+test "a long list of stuck breakers doesn't cut the verdict short" {
+  var desk = Desk(samples.outage_text)
+  for name in ["F1", "CB1", "CB2", "F2", "TIE"] {
+    desk.app.set_stuck(samples.id(desk.app.model.value, name), :closed)
+  }
+
+  expect desk.heading(each(44, 30)).ends_with("✗ 11 problems")
+}
+
 test "a model may have no breakers" {
   var desk = Desk("", "source S\ncustomer C\ndiagram\n[S]-[C]")
   expect desk.press("sc").contains("This model has no breakers.")
