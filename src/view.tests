@@ -232,6 +232,42 @@ test "a long list of stuck breakers doesn't cut the verdict short" {
   expect desk.heading(each(44, 30)).ends_with("✗ 11 problems")
 }
 
+type Length = Int where 1 <= it <= 40
+type Problems = Int where 0 <= it <= 12
+
+test "the verdict is whole at 30 columns or more, whatever else the heading holds" (
+  title_length: Length,
+  name_length: Length,
+  is_wide: Bool,
+  is_stuck: [Bool; 6],
+  problems: Problems,
+) {
+  letter = if is_wide { "変" } else { "x" }
+  title = letter.repeat(title_length)
+  names = List.filled_by(is_stuck.size, at => "{letter.repeat(name_length)}{at}")
+  row = names.map(name => "[{name}]-").join("")
+  model_text = "title {title}\nsource S\nbus B\nbreaker {names.join(" ")}\ndiagram\n[S]-{row}[B]"
+
+  // Each step is a problem, since the breaker is already closed.
+  var desk = Desk("close {names[0]};".repeat(problems) + "return", model_text)
+  for at, name in names {
+    if is_stuck[at] {
+      desk.app.set_stuck(samples.id(desk.app.model.value, name), :closed)
+    }
+  }
+
+  expected = match problems {
+    0 => "✓ The plan passes"
+    1 => "✗ 1 problem"
+    else => "✗ {problems} problems"
+  }
+
+  for columns in 30..=60 { expect desk.heading(columns).ends_with(expected) }
+  roomy = desk.heading(140)
+  expect roomy.starts_with("{title}  ") and roomy.ends_with(expected)
+  expect roomy.contains("Stuck: ") == is_stuck.has(true)
+}
+
 test "a model may have no breakers" {
   var desk = Desk("", "source S\ncustomer C\ndiagram\n[S]-[C]")
   expect desk.press("sc").contains("This model has no breakers.")
