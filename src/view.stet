@@ -37,14 +37,17 @@ pub fn show(edit app: App) {
 
 fn heading(app: App) {
   ui.row(gap: 2, padding: (1, 0), () => {
-    ui.label(app.model.title, style: Style { bold: true }, width: :fill)
-    if not app.stuck.is_empty() {
-      ui.label(
-        "Stuck: {app.model.circuit.names(app.stuck.keys())}",
-        style: warning,
-        width: :at_most(30),
-      )
-    }
+    // These get only the room that the verdict leaves.
+    ui.row(width: :fill, gap: 2, () => {
+      ui.label(app.model.title, style: Style { bold: true }, width: :fill)
+      if not app.stuck.is_empty() {
+        ui.label(
+          "Stuck: {app.model.circuit.names(app.stuck.keys())}",
+          style: warning,
+          width: :at_most(30),
+        )
+      }
+    })
 
     overall = plan_verdict(app.stages.value)
     ui.label(overall.text, style: overall.style)
