@@ -1,10 +1,7 @@
 # Notes
 
 ## Open questions about the spec
-- **Is an open breaker enough to isolate?** The spec says "isolated only when no closed path reaches any source". We ask for more, as a control room does: there must be no such path even if every breaker closed. Equipment that only a breaker holds off is labeled dead.
-- **Is an isolating switch stopped when it's moved under load?** The spec only stops a step that connects a source to ground. So this one is a violation, but it's carried out, and the trainee sees who loses supply.
-- **Does a stopped step end the rehearsal?** No. Its switch stays where it was, the plan fails, and the later steps are rehearsed from there.
-- **Does a closed switch short out a line or a transformer beside it?** Here it doesn't, so that equipment's isolating switches still count as under load. A busbar does short it out. This errs toward failing a plan.
+None.
 
 ## Rules that must always hold
 1. A source is never connected to ground. A step that would do it, through anything at all, is stopped, and I'm shown the path.
@@ -16,6 +13,10 @@
 7. Nothing is shown as grounded, or passes as grounded for work, on a ground that reaches it only through a breaker, a transformer or a customer.
 
 ## Other rules
+- An open breaker isn't isolation. Equipment is isolated only if no closed path would reach a source even with every breaker closed. What only a breaker holds off is dead, or "grounded, not isolated".
+- An isolating switch that's moved under load fails the plan, but moves, so the trainee sees who loses supply.
+- The rehearsal goes on after a stopped step. Its switch stays where it was, the plan fails, and the later steps are rehearsed from there.
+- A closed switch doesn't short out a line or a transformer beside it, so that equipment's isolating switches still count as under load. A busbar does short it out.
 - An isolating switch carries current if it's on a closed path from a source to a customer or to another source, even when a parallel feed would keep everyone supplied. It may still be moved while buses and closed switches alone bypass it. A loop through a source, a customer, a line or a transformer isn't a bypass.
 - Wires and buses that touch are one busbar, and it doesn't matter where along it a part taps in. No current goes round a loop back to the busbar that it left.
 - Everything but an open switch conducts, so a customer with two feeds joins them. That goes for what's live or isolated, supply, current, stopping a step and every rule but a ground for work.
