@@ -88,10 +88,12 @@ The kinds are `source`, `customer`, `line`, `transformer`, `bus`, `breaker`, `is
 ## What's proved
 For any circuit, plan and stuck breakers:
 - Each step of a plan gets one stage, in order. A return that wasn't written undoes the steps from last to first.
-- A step moves its switch, unless that's already in place or stuck, or the step would connect a source to ground. The reason is then the step's first problem, and a stopped step has a real path from a source to ground.
+- A step moves its switch, unless that's already in place or stuck, or the step would connect a source to ground through anything at all. The reason is then the step's first problem, and a stopped step has a real path from a source to ground.
 - No model that's accepted starts with a source connected to ground, and no step of a rehearsal connects one.
 - A step moves no switch but its own, and a stuck breaker never leaves the position that it's stuck in.
-- A part is judged live exactly when a closed path reaches it from a source, and isolated exactly when none would with every breaker closed. The label for each judgment says the same, and green is the color of "isolated and grounded" alone. No two judgments share a color, or the stroke for a straight wire.
+- A part is judged live exactly when a closed path reaches it from a source, and isolated exactly when none would with every breaker closed.
+- A part that isn't live is judged grounded exactly when a closed path with no breaker, transformer or customer on it reaches it from a grounding switch. A transformer, a customer or a closed breaker needs such a path to each of its wires. A rule for work goes by the same test.
+- The label for each judgment says the same, and green is the color of "isolated and grounded" alone. No two judgments share a color, or the stroke for a straight wire.
 - Each step lists exactly the customers who were live before it and aren't after it. Its mark is `✗` if it has a problem, or else `!` if it lists anyone.
 - The verdict is "The plan passes" exactly when all the instructor's rules are kept, every step moves its switch, no isolating switch is found to be moved under load, and every switch ends in its normal position. Work on a switch counts each of its sides.
 - A switch is judged bypassed exactly when buses and other closed switches alone join its sides.
@@ -104,8 +106,8 @@ For any circuit, plan and stuck breakers:
 | Which marks in a drawing touch. The circuit is proved to have just the parts and links that were found there | wiring.tests reads random drawings in a second way, and yards.tests draws random substations and reads them back |
 | Reading kinds, normal positions, rules and steps from their text | drills.tests writes random exercises, and compares each stage with a slow rehearsal that lists every path. statement.tests tries every line ending |
 | Whether an isolating switch carries current. The proof of the verdict takes this answer on trust | current.tests and drills.tests try every path, move the taps along each busbar, and check that a switch which changes anyone's supply is under load |
-| The words for each problem, the step that a broken rule is blamed on, and each path but a stopped step's | drills.tests |
-| That the screen puts the verdict, marks, labels, colors and paths where they belong, and what the keys do | screen.tests checks each screen of random exercises, and view.tests presses the keys |
+| The words for each problem, the step that a broken rule is blamed on, and each path but a stopped step's. That includes the path to a ground that doesn't count, and the part that's named on it | drills.tests, which also asks for work on every part of random substations |
+| That the screen puts the verdict, marks, labels, colors and paths where they belong, and what the keys do | screen.tests checks each screen of random exercises, and view.tests presses the keys and reads the verdict in narrow windows |
 | Saving, loading and undo | app.tests compares them with a plain list and retries failed saves, and plan_file.tests fails the disk and races several saves |
 
 The proofs don't show that the program never panics or hangs. They share three short definitions with the code, `End.is_at`, `Circuit.kind` and `Positions.at`, which the slow rehearsal doesn't use.
