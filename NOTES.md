@@ -11,6 +11,8 @@ None.
 5. A plan doesn't pass if it breaks an instructor's rule, or moves an isolating switch under load.
 6. Reordering or saving my plan never loses a step or a comment.
 7. Nothing is shown as grounded, or passes as grounded for work, on a ground that reaches it only through a breaker, a transformer or a customer.
+8. From a permit's issue to its cancellation, everything that it covers stays isolated, and grounded if it needs to be, whatever the steps and stuck breakers.
+9. No plan passes with a permit refused, or still in force at the end.
 
 ## Other rules
 - An open breaker isn't isolation. Equipment is isolated only if no closed path would reach a source even with every breaker closed. What only a breaker holds off is dead, or "grounded, not isolated".
@@ -27,6 +29,12 @@ None.
 - If isolated work lacks a ground, and a closed path joins an ungrounded side of it to a closed grounding switch, that path is shown from that side, and the problem names the first breaker, transformer or customer on it. With no such path, it names nothing and has no path. Either way it's one problem.
 - A breaker that's stuck open can still open, but can't close again, and the other way around. So one can fail on the return to service. Stuck marks aren't saved.
 - Work on a switch needs both of its sides isolated, and both grounded if the rule asks for a ground.
+- Under a permit, a part with no rule for work needs a ground, and so does one with both rules.
+- A permit's name is apart from the model's names, so it may be the same as a part's.
+- When a permit stops a step, the path from a source to a covered switch ends at its side. The path to a ground begins at the covered part, even an open switch, and is one that counted.
+- A step that a permit stops isn't also reported as under load, since its switch didn't move.
+- A return that wasn't written goes by the plan's lines, so it also cancels an `issue` that was refused.
+- A diagram that doesn't fit follows an `issue` to its first part. The legend explains the mark for a permit only in a rehearsal where one comes into force.
 - At 30 columns or more the heading shows the verdict whole. The title is shortened first, and then the list of stuck breakers.
 - Lines end with LF or CR LF. A model or a plan with any other line break between its words is refused. Saving ends every line with CR LF if any had it, and drops a byte-order mark.
 - Names are one word, and case matters. A model with a loose wire, a tab or another control character within its diagram, or a switch with the wrong number of wires, is refused.
