@@ -34,10 +34,15 @@ pub fn App.new(take model: Model, take file: PlanFile) -> App {
 
 pub fn App.stage(self) -> read Stage { @stages.value[@selected] }
 
-// The switch of the selected step, or else of the step before.
-pub fn App.latest_switch(self) -> Id? {
+// The first part that the selected step names, or else that the last step with one did.
+pub fn App.latest_part(self) -> Id? {
   for index in reverse 0..@selected + 1 {
-    if @stages.value[index].point is :step(numbered) { return numbered.step.switch }
+    :step(numbered) = @stages.value[index].point else continue
+    match numbered.instruction {
+      :move(step) => return step.switch
+      :issue(permit) => return permit.parts[0]
+      :cancel(_) => {}
+    }
   }
 
   none

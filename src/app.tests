@@ -9,6 +9,8 @@ table Written | text: Str {
   plain       | "open F1"
   commented   | "open F2 # é"
   closing     | "close TIE"
+  issuing     | "issue P on T1 CB1 # crew"
+  canceling   | "cancel P"
   comment     | "# open F3"
   blank       | ""
   divider     | "return"
@@ -39,14 +41,20 @@ fn lines_of(draft: Draft) -> List<Text> {
 
 fn contents(lines: [Text]) -> Text { lines.map(line => "{line}\n").join("") }
 
-fn is_step(line: Str) -> Bool { line.starts_with("open") or line.starts_with("close") }
+fn is_step(line: Str) -> Bool {
+  ["open", "close", "issue", "cancel"].any(verb => line.starts_with(verb))
+}
 
 fn Paper.whole(self) -> List<Text> {
   if @lines.has("return") { return @lines }
   var whole = @lines + ["return"]
-  for line in @lines.reversed().filter(line => is_step(line)) {
-    words = line.words().list()
-    whole.push("{if words[0] == "open" { "close" } else { "open" }} {words[1]}")
+  for at, line in reverse @lines {
+    match line.words().list() {
+      ["open", switch, ..] => whole.push("close {switch}")
+      ["close", switch, ..] => whole.push("open {switch}")
+      ["issue", ..] if not @lines[at..].has("cancel P") => whole.push("cancel P")
+      else => {}
+    }
   }
 
   whole

@@ -37,11 +37,11 @@ pub fn show(edit app: App, scene: Scene, columns: Size, max_rows: Size) {
   })
 }
 
-// The top left cell that's shown. Until the trainee pans, it keeps the step's switch in view.
+// The top left cell that's shown. Until the trainee pans, it keeps the step's part in view.
 fn corner(app: App, across: Axis, down: Axis) -> (Int, Int) {
   if app.panned_to is some((left, top)) { return (across.limit(left), down.limit(top)) }
-  switch = app.latest_switch() else return (0, 0)
-  spot = app.model.drawing.spots[switch]
+  part = app.latest_part() else return (0, 0)
+  spot = app.model.drawing.spots[part]
   (across.center(spot.column), down.center(spot.row))
 }
 

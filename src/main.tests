@@ -60,6 +60,12 @@ test "so is a mistake in the plan" {
   expect Log.lines == ["rehearse: outage.plan: line 1: the model has nothing named CB9"]
 }
 
+test "so is a malformed permit" {
+  run_as_written()
+  Fs.files["outage.plan"] = "close TIE\n{each(samples.malformed_permits)}".into_bytes()
+  expect main() == 1 and Log.lines[0].starts_with("rehearse: outage.plan: line 2: ")
+}
+
 test "so is a file that's missing" {
   run_as_written()
   name = each("yard.model", "outage.plan")

@@ -1,12 +1,24 @@
 // A trainee's written plan. It keeps every line as it was written, so that it can be saved again.
-import ./circuit { Position }
+import ./circuit { Circuit, Id, Position }
 import ./mistake
 import ./model { Model }
+import ./permits { Permit }
 import ./statement { Statement }
 import ./switching { Step }
 
+// What a numbered step of the plan says to do.
+pub type Instruction = move(Step) | issue(Permit) | cancel(name: Text)
+
+pub fn Instruction.describe(self, circuit: Circuit) -> Text {
+  match self {
+    :move(step) => step.describe(circuit)
+    :issue(permit) => "issue {permit.name} on {permit.parts.map(id => circuit.name(id)).join(" ")}"
+    :cancel(name) => "cancel {name}"
+  }
+}
+
 pub type Content =
-  | step(Step)
+  | step(Instruction)
   | divider  // the line `return`, between the outage and the return to service
   | remark   // a comment or a blank line
 
@@ -29,13 +41,30 @@ pub fn read(model: Model, text: Str) -> Plan {
 }
 
 fn read_content(model: Model, statement: Statement) -> Content {
+  line = statement.line
   match statement.words {
     [] => :remark
     ["return"] => :divider
     [verb, name] if Position.from_verb(verb) is some(to) =>
-      :step(Step { switch: model.find_switch(name, statement.line), to })
-    else => fail mistake.at(statement.line, "expected open SWITCH, close SWITCH or return")
+      :step(:move(Step { switch: model.find_switch(name, line), to }))
+    ["issue", name, "on", _, ..] =>
+      :step(:issue(Permit { name, parts: read_parts(model, statement.words[3..], line) }))
+    ["issue", ..] => fail mistake.at(line, "expected issue PERMIT on PART, with one or more parts")
+    ["cancel", name] => :step(:cancel(name))
+    ["cancel", ..] => fail mistake.at(line, "expected cancel PERMIT")
+    else => fail mistake.at(line, "expected open SWITCH, close SWITCH, issue, cancel or return")
   }
+}
+
+fn read_parts(model: Model, names: [Str], line: Int) -> List<Id> {
+  var parts = List<Id>()
+  for name in names {
+    part = model.find(name, line)
+    if parts.has(part) { fail mistake.at(line, "the permit names {name} twice") }
+    parts.push(part)
+  }
+
+  parts
 }
 
 pub fn Plan.has_return(self) -> Bool { @lines.any(line => line.content is :divider) }
@@ -45,12 +74,23 @@ pub spec fn actions(lines: [Line]) -> [Content] {
   lines.filter(line => line.content is not :remark).map(line => line.content)
 }
 
-spec fn undone_steps(lines: [Line]) -> [Content] {
-  last = lines.last() else return []
-  earlier = undone_steps(lines[..lines.size - 1])
-  :step(step) = last.content else return earlier
-  [Content.step(Step { switch: step.switch, to: if step.to is :open { :closed } else { :open } })]
-    + earlier
+// What undoes the first `count` lines.
+spec fn undone_steps(lines: [Line], count: Int) -> [Content] {
+  if not 0 < count <= lines.size { return [] }
+  undone_step(lines[count - 1], lines[count..]) + undone_steps(lines, count - 1)
+}
+
+spec fn undone_step(line: Line, later: [Line]) -> [Content] {
+  match line.content {
+    :step(:move(step)) => [
+      :step(:move(Step { ..step, to: if step.to is :open { :closed } else { :open } })),
+    ]
+    :step(:issue(permit))
+      if every other in later { other.content != :step(:cancel(permit.name)) } => [
+        :step(:cancel(permit.name)),
+      ]
+    else => []
+  }
 }
 
 // If the trainee wrote no return to service, adds one that undoes each step, from last to first.
@@ -60,23 +100,33 @@ pub fn Plan.with_return(self, model: Model) -> Plan {
     == if any line in @lines { line.content is :divider } {
       []
     } else {
-      [Content.divider] + undone_steps(@lines)
+      [Content.divider] + undone_steps(@lines, @lines.size)
     }
 
   if @has_return() { return self }
   var undone = List<Line>()
   for at, line in reverse @lines {
-    invariant undone.map(each => each.content) + undone_steps(@lines[..at]) == undone_steps(@lines)
+    invariant undone.map(each => each.content) + undone_steps(@lines, at)
+      == undone_steps(@lines, @lines.size)
 
-    if undoing(model, line) is some(opposite) { undone.push(opposite) }
+    opposite = undoing(line, @lines[at + 1..]) else continue
+    undone.push(Line { text: opposite.describe(model.circuit), content: :step(opposite) })
   }
 
   Plan { lines: @lines + [Line { text: "return", content: :divider }] + undone }
 }
 
-fn undoing(model: Model, line: Line) -> Line? {
-  :step(step) = line.content else return none
-  Line { text: step.opposite().describe(model.circuit), content: :step(step.opposite()) }
+fn undoing(line: Line, later: [Line]) -> Instruction? {
+  :step(instruction) = line.content else return none
+  match instruction {
+    :move(step) => :move(step.opposite())
+    :issue(permit) if not later.any(other => other.cancels(permit)) => :cancel(permit.name)
+    :issue(_) | :cancel(_) => none
+  }
+}
+
+fn Line.cancels(self, permit: Permit) -> Bool {
+  @content is :step(:cancel(name)) and name == permit.name
 }
 
 // Returns the comment beside a step. The steps that `with_return` would add have none.

@@ -8,7 +8,7 @@ fn completed(text: Str) -> Text {
 test "a line is a step, the divider or a remark" {
   step = Step { switch: samples.id(riverside(), "TIE"), to: :closed }
   plan = read(riverside(), "# why\n  close TIE # how\n\nreturn\n")
-  expect plan.lines.map(line => line.content) == [:remark, :step(step), :remark, :divider]
+  expect plan.lines.map(line => line.content) == [:remark, :step(:move(step)), :remark, :divider]
 }
 
 test "a missing return undoes the steps, from last to first" {
@@ -26,7 +26,34 @@ test "a mistake is refused, with its line" {
   expect completed("open T1") == "line 1: T1 is a transformer, not a switch"
   expect completed("return\nreturn") == "line 2: the plan already has a return"
   expect completed(each("trip CB1", "open CB1 CB2", "open"))
-    == "line 1: expected open SWITCH, close SWITCH or return"
+    == "line 1: expected open SWITCH, close SWITCH, issue, cancel or return"
+}
+
+test "so is a mistake in a permit" {
+  expect completed(each("issue", "issue P1", "issue P1 on", "issue P1 at T1", "issue on T1"))
+    == "line 1: expected issue PERMIT on PART, with one or more parts"
+  expect completed("issue P1 on T1 T9") == "line 1: the model has nothing named T9"
+  expect completed("issue P1 on T1 CB1 T1") == "line 1: the permit names T1 twice"
+  expect completed(each("cancel", "cancel P1 P2")) == "line 1: expected cancel PERMIT"
+}
+
+fn added_return(steps: Str) -> Text {
+  text = steps.replace(";", "\n")
+  completed(text).lines()[text.lines().size + 1..].join(";")
+}
+
+test "a missing return cancels each permit in its turn, unless a later line does" {
+  expect added_return("open F1;issue A on T1;open F2") == "close F2;cancel A;close F1"
+  expect added_return("issue A on T1;issue B on T1 T2;cancel A") == "cancel B"
+  expect added_return("issue A on T1;cancel A;open F1;issue A on T2") == "cancel A;close F1"
+  expect added_return("issue A on T1;issue A on T2") == "cancel A;cancel A"
+  expect added_return("issue A on T1;issue A on T2;cancel A") == ""
+  expect added_return("cancel A") == ""
+}
+
+test "a permit's name is any word" {
+  name = each("on", "return", "cancel", "T1", "é/7")
+  expect added_return("issue {name} on T1 # why") == "cancel {name}"
 }
 
 fn moved(text: Str, line: Size, way: Way) -> Text? {

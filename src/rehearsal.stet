@@ -4,13 +4,13 @@ import ./current
 import ./finding { Finding }
 import ./model { Model }
 import ./paths { is_path }
-import ./plan { Content, Line, Plan, actions }
+import ./plan { Content, Instruction, Line, Plan, actions }
 import ./rules { Breach }
 import ./supply { Supply, lists_losses }
 import ./switching { Outcome, Step, Stuck, is_faulted }
 
 // `line` is the step's index in `Plan.lines`, and `number` counts the steps from 1.
-pub data Numbered { step: Step, line: Size, number: Int }
+pub data Numbered { instruction: Instruction, line: Size, number: Int }
 
 pub type Point =
   | start
@@ -91,9 +91,11 @@ spec fn is_proper(model: Model, before: Positions, after: Positions, point: Poin
   match point {
     :start => true
     :work => model.rules.allow_work(model.circuit, after)
-    :step(Numbered { step, .. }) => after.at(step.switch) != before.at(step.switch)
+    :step(Numbered { instruction: :move(step), .. }) => after.at(step.switch)
+        != before.at(step.switch)
       and model.rules.allow_step(before, step)
       and not is_under_load(model.circuit, after, step.switch)
+    :step(_) => true
     :finish => every id: Id { after.at(id) == model.normal.at(id) }
   }
 }
@@ -118,7 +120,7 @@ spec fn covers(lines: [Line], found: [Point]) -> Bool {
 
 spec fn action_at(point: Point) -> Content {
   match point {
-    :step(numbered) => :step(numbered.step)
+    :step(numbered) => :step(numbered.instruction)
     :work => :divider
     :start | :finish => :remark
   }
@@ -128,7 +130,7 @@ spec fn is_numbered(lines: [Line], found: [Point]) -> Bool {
   every at in 0..found.size {
     if found[at] is :step(numbered) {
       numbered.line < lines.size
-        and lines[numbered.line].content == :step(numbered.step)
+        and lines[numbered.line].content == :step(numbered.instruction)
         and numbered.number == 1 + found[..at].count(point => point is :step(_))
     }
   }
@@ -150,8 +152,8 @@ spec fn follows(circuit: Circuit, stuck: Stuck, before: Positions, stage: Stage)
   lists_losses(circuit, before, stage.positions, stage.supply.lost)
     and every id in 0..circuit.parts.size {
       if stage.positions.at(id) != before.at(id) {
-        stage.point is :step(numbered)
-          and numbered.step.switch == id
+        stage.point is :step(Numbered { instruction: :move(step), .. })
+          and step.switch == id
           and stuck.get(id) != before.at(id)
       }
     }
@@ -160,7 +162,8 @@ spec fn follows(circuit: Circuit, stuck: Stuck, before: Positions, stage: Stage)
 // Whether the stage's step moved its switch, unless that was in place or stuck, or would have
 // grounded a source. The reason is then the first finding, which is the one that's traced.
 spec fn takes_its_step(circuit: Circuit, stuck: Stuck, before: Positions, stage: Stage) -> Bool {
-  :step(Numbered { step, .. }) = stage.point else return identical(stage.positions, before)
+  :step(Numbered { instruction: :move(step), .. }) =
+    stage.point else return identical(stage.positions, before)
   moved = switching.after(before, step)
   is_in_place = before.at(step.switch) == step.to
   is_stuck = stuck.get(step.switch) == before.at(step.switch)
@@ -191,9 +194,9 @@ fn points(plan: Plan) -> List<Point> {
     invariant is_numbered(plan.lines, found)
 
     match written.content {
-      :step(step) => {
+      :step(instruction) => {
         number += 1
-        found.push(:step(Numbered { step, line, number }))
+        found.push(:step(Numbered { instruction, line, number }))
       }
       :divider => found.push(:work)
       :remark => {}
@@ -225,11 +228,12 @@ fn advance(
   findings: List<Finding> = match point {
     :start => []
     :work => model.rules.check_work(model.circuit, positions)
-    :step(numbered) => {
-      outcome = switching.carry_out(model.circuit, edit positions, stuck, numbered.step)
-      judge_step(model, positions, numbered.step, outcome)
-        + model.rules.check_step(model.circuit, before, numbered.step)
+    :step(Numbered { instruction: :move(step), .. }) => {
+      outcome = switching.carry_out(model.circuit, edit positions, stuck, step)
+      judge_step(model, positions, step, outcome)
+        + model.rules.check_step(model.circuit, before, step)
     }
+    :step(_) => []
     :finish => judge_finish(model, positions)
   }
 

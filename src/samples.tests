@@ -11,6 +11,10 @@ pub const transfer_text: Str = embed "../examples/main-bus.plan"
 pub const mistakes_text: Str = embed "../examples/t1-mistakes.plan"
 const hilltop_text: Str = embed "../examples/hilltop.model"
 
+pub const malformed_permits: List<Text> = [
+  "issue P1", "issue P1 on", "issue P1 on T9", "issue P1 on T1 T1", "cancel", "cancel P1 P2",
+]
+
 // The Riverside model, with these lines in place of its own rules.
 pub fn riverside(rules: Str = "") -> Model { model.read(riverside_with(rules)) }
 

@@ -96,7 +96,7 @@ fn verdict(stage: Stage) -> Run {
 fn title_of(circuit: Circuit, point: Point) -> Text {
   match point {
     :start => "Normal service"
-    :step(numbered) => "{numbered.number}. {numbered.step.describe(circuit)}"
+    :step(numbered) => "{numbered.number}. {numbered.instruction.describe(circuit)}"
     :work => "Work, then return"
     :finish => "Back in service"
   }

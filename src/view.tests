@@ -304,6 +304,21 @@ test "a mistake in an edited plan is shown, and the old plan stays" {
   expect screen.contains("1. open F1")
 }
 
+test "a malformed permit isn't loaded" {
+  var desk = Desk("issue P1 on T1 CB1")
+  io.save("a.plan", "close TIE\n{each(samples.malformed_permits)}")
+  screen = desk.press("l")
+  expect screen.contains("Not loaded: line 2: ") and screen.contains("1. issue P1 on T1")
+}
+
+test "a diagram that doesn't fit follows a permit to its first part" {
+  var desk = Desk("issue P1 on Village L1 # the line crew")
+  desk.session.resize((50, 14))
+  expect desk.press("j").contains("⌂ Village")
+  desk.session.resize((120, 30))
+  expect desk.press("").contains("# the line crew")
+}
+
 test "a diagram that doesn't fit follows the step, and can be panned" {
   var desk = Desk("open F4")
   desk.session.resize((50, 14))
