@@ -9,6 +9,10 @@ pub type Problem =
   | already_there(Step)
   | under_load(Step)
   | not_normal(List<Id>)
+  | already_in_force(permit: Text)
+  | not_in_force(permit: Text)
+  | not_canceled(permits: List<Text>)
+  | refused(Problem)  // with why one of a permit's parts isn't ready
   // The rest break an instructor's rule.
   | breach(Breach)
   | out_of_order(Interlock)
@@ -27,6 +31,10 @@ pub fn Problem.describe(self, circuit: Circuit) -> Text {
     :under_load(step) =>
       "{circuit.name(step.switch)} is an isolating switch, and can't {step.to.verb} under load."
     :not_normal(switches) => "Not back to normal: {circuit.names(switches)}."
+    :already_in_force(permit) => "{permit} is already in force."
+    :not_in_force(permit) => "{permit} isn't in force."
+    :not_canceled(permits) => "Not canceled: {permits.join(", ")}."
+    :refused(reason) => "REFUSED: {reason.describe(circuit)}"
     :breach(:unsupplied(customer)) => "{circuit.name(customer)} has to stay supplied."
     :breach(:connected(one, other)) =>
       "{circuit.name(one)} must never be connected to {circuit.name(other)}."

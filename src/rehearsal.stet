@@ -4,6 +4,7 @@ import ./current
 import ./finding { Finding }
 import ./model { Model }
 import ./paths { is_path }
+import ./permits { Permits }
 import ./plan { Content, Instruction, Line, Plan, actions }
 import ./rules { Breach }
 import ./supply { Supply, lists_losses }
@@ -22,6 +23,7 @@ pub type Point =
 pub data Stage {
   point: Point,
   positions: Positions,
+  permits: Permits,
   supply: Supply,
   findings: List<Finding>,  // the problems that began here
   standing: Set<Breach>,    // the rules that these positions break, whichever step is to blame
@@ -39,20 +41,25 @@ pub fn rehearse(model: Model, plan: Plan, stuck: Stuck) -> List<Stage> {
     every stage in result { not is_faulted(model.circuit, stage.positions) }
   }
 
+  claim every at in 0..result.size {
+    tracks_permits(model, permits_before(result, at), result[at])
+  }
+
   // The plan passes just when nothing is wrong at any stage.
   claim has_no_findings(result) == is_faultless(model, result)
 
-  var stages = List<Stage>(), positions = model.normal
+  var stages = List<Stage>(), positions = model.normal, permits = Permits {}
   planned = points(plan.with_return(model))
   for point in planned {
     invariant identical(positions, positions_before(model, stages, stages.size))
+    invariant identical(permits, permits_before(stages, stages.size))
     invariant has_no_findings(stages) == is_faultless(model, stages)
     invariant if has_no_findings(stages) and stages.last() is some(last) {
       last.standing.is_empty()
     }
 
-    stage = advance(model, stuck, positions, stages.last()?.standing else Set(), point)
-    positions = stage.positions
+    stage = advance(model, stuck, positions, permits, stages.last()?.standing else Set(), point)
+    (positions, permits) = (stage.positions, stage.permits)
     stages.push(stage)
   }
 
@@ -75,6 +82,7 @@ spec fn is_faultless(model: Model, stages: [Stage]) -> Bool {
     breaks_no_rule(model, stages[at].positions)
       and is_proper(
         model,
+        permits_before(stages, at),
         positions_before(model, stages, at),
         stages[at].positions,
         stages[at].point,
@@ -86,8 +94,15 @@ spec fn breaks_no_rule(model: Model, positions: Positions) -> Bool {
   every breach: Breach { not model.rules.is_broken(model.circuit, positions, breach) }
 }
 
-// What each kind of point needs, apart from the rules that hold throughout.
-spec fn is_proper(model: Model, before: Positions, after: Positions, point: Point) -> Bool {
+// What each kind of point needs, apart from the rules that hold throughout. `permits` is as it was
+// before the point.
+spec fn is_proper(
+  model: Model,
+  permits: Permits,
+  before: Positions,
+  after: Positions,
+  point: Point,
+) -> Bool {
   match point {
     :start => true
     :work => model.rules.allow_work(model.circuit, after)
@@ -95,8 +110,9 @@ spec fn is_proper(model: Model, before: Positions, after: Positions, point: Poin
         != before.at(step.switch)
       and model.rules.allow_step(before, step)
       and not is_under_load(model.circuit, after, step.switch)
-    :step(_) => true
-    :finish => every id: Id { after.at(id) == model.normal.at(id) }
+    :step(Numbered { instruction: :issue(permit), .. }) => permits.can_issue(model, after, permit)
+    :step(Numbered { instruction: :cancel(name), .. }) => permits.has(name)
+    :finish => permits.in_force.is_empty() and every id: Id { after.at(id) == model.normal.at(id) }
   }
 }
 
@@ -144,6 +160,22 @@ spec fn each_follows(model: Model, stuck: Stuck, stages: [Stage]) -> Bool {
 
 spec fn positions_before(model: Model, stages: [Stage], at: Int) -> Positions {
   if 0 < at <= stages.size { stages[at - 1].positions } else { model.normal }
+}
+
+spec fn permits_before(stages: [Stage], at: Int) -> Permits {
+  if 0 < at <= stages.size { stages[at - 1].permits } else { Permits {} }
+}
+
+// Whether a permit came into force just if it could be issued, and ended just if it was canceled.
+spec fn tracks_permits(model: Model, before: Permits, stage: Stage) -> Bool {
+  in_force = stage.permits.in_force
+  match stage.point {
+    :step(Numbered { instruction: :issue(permit), .. })
+      if before.can_issue(model, stage.positions, permit) => in_force == before.in_force + [permit]
+    :step(Numbered { instruction: :cancel(name), .. }) =>
+      in_force == before.in_force.filter(permit => permit.name != name)
+    else => in_force == before.in_force
+  }
 }
 
 // Whether the stage lists just the customers that it cut off, moved no switch but that of its own
@@ -211,30 +243,36 @@ fn advance(
   model: Model,
   stuck: Stuck,
   before: Positions,
+  take permits: Permits,
   known: Set<Breach>,
   point: Point,
 ) -> Stage {
   claim result.point == point
   claim follows(model.circuit, stuck, before, result)
   claim takes_its_step(model.circuit, stuck, before, result)
+  claim tracks_permits(model, old permits, result)
   claim if is_faulted(model.circuit, result.positions) { is_faulted(model.circuit, before) }
   claim result.standing.is_empty() == breaks_no_rule(model, result.positions)
   claim if known.is_empty() {
     result.findings.is_empty()
-      == (result.standing.is_empty() and is_proper(model, before, result.positions, point))
+      == (result.standing.is_empty()
+        and is_proper(model, old permits, before, result.positions, point))
   }
 
   var positions = before
   findings: List<Finding> = match point {
     :start => []
     :work => model.rules.check_work(model.circuit, positions)
-    :step(Numbered { instruction: :move(step), .. }) => {
-      outcome = switching.carry_out(model.circuit, edit positions, stuck, step)
-      judge_step(model, positions, step, outcome)
-        + model.rules.check_step(model.circuit, before, step)
+    :step(numbered) => match numbered.instruction {
+      :move(step) => {
+        outcome = switching.carry_out(model.circuit, edit positions, stuck, step)
+        judge_step(model, positions, step, outcome)
+          + model.rules.check_step(model.circuit, before, step)
+      }
+      :issue(permit) => permits.issue(model, positions, permit)
+      :cancel(name) => permits.cancel(name)
     }
-    :step(_) => []
-    :finish => judge_finish(model, positions)
+    :finish => judge_finish(model, positions) + permits.check_finish()
   }
 
   standing = model.rules.breaches(model.circuit, positions)
@@ -242,6 +280,7 @@ fn advance(
   Stage {
     point,
     positions,
+    permits,
     supply: supply.compare(model.circuit, before, positions),
     findings: findings + begun,
     standing,

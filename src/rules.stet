@@ -8,7 +8,7 @@ import ./switching { Step }
 // `step` may only be taken while `other` is at `position`.
 pub data Interlock { step: Step, other: Id, position: Position }
 
-// What has to be isolated by the end of the outage.
+// What has to be isolated before a crew can work on it.
 pub data Worksite { part: Id, needs_ground: Bool }
 
 pub data Rules {
@@ -116,7 +116,19 @@ pub spec fn Rules.allow_work(self, circuit: Circuit, positions: Positions) -> Bo
   every site in @worksites { site.is_ready(circuit, positions) }
 }
 
-spec fn Worksite.is_ready(self, circuit: Circuit, positions: Positions) -> Bool {
+// What a permit needs of a part: a ground too, unless its only rule for work is to isolate it.
+pub fn Rules.permit_site(self, part: Id) -> Worksite {
+  claim result.part == part
+  claim result.needs_ground
+    == (not @worksites.any(site => site.part == part)
+      or @worksites.any(site => site.part == part and site.needs_ground))
+
+  isolated = Worksite { part, needs_ground: false }
+  grounded = Worksite { part, needs_ground: true }
+  if @worksites.has(isolated) and not @worksites.has(grounded) { isolated } else { grounded }
+}
+
+pub spec fn Worksite.is_ready(self, circuit: Circuit, positions: Positions) -> Bool {
   if @part < circuit.parts.size and circuit.kind(@part) is :breaker | :isolator | :ground {
     every side in circuit.parts[@part].neighbors { @is_ready_at(circuit, positions, side) }
   } else {
@@ -135,7 +147,7 @@ pub fn Rules.check_work(self, circuit: Circuit, positions: Positions) -> List<Fi
   @worksites.filter_map(site => site.check(circuit, positions))
 }
 
-fn Worksite.check(self, circuit: Circuit, positions: Positions) -> Finding? {
+pub fn Worksite.check(self, circuit: Circuit, positions: Positions) -> Finding? {
   claim (result is none) == @is_ready(circuit, positions)
 
   // An open switch can be safe on one side and live on the other.

@@ -11,6 +11,9 @@ pub const transfer_text: Str = embed "../examples/main-bus.plan"
 pub const mistakes_text: Str = embed "../examples/t1-mistakes.plan"
 const hilltop_text: Str = embed "../examples/hilltop.model"
 
+// The steps that isolate and ground T1.
+pub const t1_out = "close TIE; open CB2; open CB1; open D2; open D1; close G1; close G2"
+
 pub const malformed_permits: List<Text> = [
   "issue P1", "issue P1 on", "issue P1 on T9", "issue P1 on T1 T1", "cancel", "cancel P1 P2",
 ]
@@ -19,6 +22,9 @@ pub const malformed_permits: List<Text> = [
 pub fn riverside(rules: Str = "") -> Model { model.read(riverside_with(rules)) }
 
 pub fn riverside_with(rules: Str) -> Text { rules + "\n" + riverside_text.replace("\nrule", "\n#") }
+
+// The Riverside model's text, with these lines as well as its own rules.
+pub fn riverside_plus(rules: Str) -> Text { rules + "\n" + riverside_text }
 
 pub fn hilltop() -> Model { model.read(hilltop_text) }
 
