@@ -1,5 +1,6 @@
 // What can be wrong with a plan, and the words for it.
 import ./circuit { Circuit, Id }
+import ./permits { Need }
 import ./rules { Breach, Interlock }
 import ./switching { Step }
 
@@ -13,6 +14,7 @@ pub type Problem =
   | not_in_force(permit: Text)
   | not_canceled(permits: List<Text>)
   | refused(Problem)  // with why one of a permit's parts isn't ready
+  | stopped_by_permit(permit: Text, part: Id, need: Need)
   // The rest break an instructor's rule.
   | breach(Breach)
   | out_of_order(Interlock)
@@ -35,6 +37,8 @@ pub fn Problem.describe(self, circuit: Circuit) -> Text {
     :not_in_force(permit) => "{permit} isn't in force."
     :not_canceled(permits) => "Not canceled: {permits.join(", ")}."
     :refused(reason) => "REFUSED: {reason.describe(circuit)}"
+    :stopped_by_permit(permit, part, need) =>
+      "STOPPED: permit {permit} needs {circuit.name(part)} {need.words}."
     :breach(:unsupplied(customer)) => "{circuit.name(customer)} has to stay supplied."
     :breach(:connected(one, other)) =>
       "{circuit.name(one)} must never be connected to {circuit.name(other)}."

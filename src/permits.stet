@@ -1,7 +1,10 @@
 // Permits to work, each of which hands some parts over to a crew.
-import ./circuit { Id, Positions }
+import ./circuit { Circuit, Id, Positions }
 import ./finding { Finding }
 import ./model { Model }
+import ./rules { Worksite }
+import ./survey { Condition }
+import ./switching { Step }
 
 pub data Permit { name: Text, parts: List<Id> }
 
@@ -9,10 +12,21 @@ pub data Permits {
   in_force: List<Permit> = [],  // in order of issue
 }
 
+// What a permit needs of a part for as long as it's in force.
+pub table Need | words: Str {
+  unmoved      | "left as it is"
+  isolated     | "isolated"
+  grounded     | "grounded"
+}
+
 pub spec fn Permit.is_ready(self, model: Model, positions: Positions) -> Bool {
   every part in @parts {
     model.rules.permit_site(part).is_ready(model.circuit, positions)
   }
+}
+
+pub spec fn Permits.are_ready(self, model: Model, positions: Positions) -> Bool {
+  every permit in @in_force { permit.is_ready(model, positions) }
 }
 
 pub spec fn Permits.has(self, name: Str) -> Bool {
@@ -59,4 +73,66 @@ pub fn Permits.cancel(edit self, name: Str) -> List<Finding> {
 pub fn Permits.check_finish(self) -> List<Finding> {
   if @in_force.is_empty() { return [] }
   [Finding { problem: :not_canceled(@in_force.map(permit => permit.name)) }]
+}
+
+// Whether the step would move no switch that's covered, and leave every covered part ready.
+pub spec fn Permits.allow_step(self, model: Model, before: Positions, step: Step) -> Bool {
+  every permit in @in_force {
+    not permit.parts.has(step.switch) and permit.is_ready(model, switching.after(before, step))
+  }
+}
+
+// Returns the first reason that a permit has to stop the step. All that the permits cover has to be
+// ready before it.
+pub fn Permits.objection(self, model: Model, before: Positions, step: Step) -> Finding? {
+  claim (result is none) == @allow_step(model, before, step)
+  claim if result is some(found) { found.problem is :stopped_by_permit(_, _, _) }
+
+  if @in_force.is_empty() { return none }
+
+  // One survey does for all the permits, however many there are.
+  conditions = survey.conditions(model.circuit, switching.after(before, step))
+  for permit in @in_force {
+    for part in permit.parts {
+      site = model.rules.permit_site(part)
+      need = unmet_need(model.circuit, site, step, conditions) else continue
+      path: List<Id> = match need {
+        :unmoved => []
+        :isolated => new_exposure(model.circuit, switching.after(before, step), site)
+        :grounded => lost_ground(model.circuit, before, conditions, part)
+      }
+
+      return Finding { problem: :stopped_by_permit(permit.name, part, need), path }
+    }
+  }
+
+  none
+}
+
+// `after` has each part's condition as the step would leave it.
+fn unmet_need(circuit: Circuit, site: Worksite, step: Step, after: [Condition]) -> Need? {
+  if site.part == step.switch { return :unmoved }
+  sides = site.sides(circuit)
+  if not sides.all(side => after[side].is_isolated) { return :isolated }
+  if site.needs_ground and not sides.all(side => after[side].is_grounded) { return :grounded }
+  none
+}
+
+fn new_exposure(circuit: Circuit, after: Positions, site: Worksite) -> List<Id> {
+  for side in site.sides(circuit) {
+    if rules.exposure(circuit, after, side) is some(path) { return path }
+  }
+
+  panic("a part that isn't isolated has a path from a source")
+}
+
+// Returns a path that the step would cut, from the part to a grounding switch.
+fn lost_ground(circuit: Circuit, before: Positions, after: [Condition], part: Id) -> List<Id> {
+  if survey.ground_path(circuit, before, part) is some(path) { return path }
+
+  // A barrier or an open switch has a ground on each side, and may lose just one of them.
+  side = circuit.parts[part].neighbors.first_where(wire => not after[wire].is_grounded)
+    else panic("one of its sides would lose its ground")
+  path = survey.ground_path(circuit, before, side) else panic("the permit has kept it grounded")
+  [part] + path
 }

@@ -1,4 +1,5 @@
-import ./samples { report, riverside, t1_out }
+import ./circuit { Position }
+import ./samples { id, report, riverside, t1_out }
 
 fn station(more_rules: Str = "") -> Model { model.read(samples.riverside_plus(more_rules)) }
 
@@ -51,4 +52,82 @@ test "a permit that's left in force fails a plan that has nothing else wrong" {
     "source S\nisolator D\nline L\nopen D\nrule isolate L for work\ndiagram\n[S]-[D]-[L]"
   )
   expect report(spare, "issue P1 on L; return") == "finish: Not canceled: P1."
+}
+
+test "the earliest permit that objects stops a step, until the last is canceled" {
+  permits = "issue P2 on T1; issue P1 on T1"
+  back = "open G1; cancel P2; open G2; close D1; close CB1; close D1"
+  expect report(station(), "{t1_out}; {permits}; return; {back}") == """
+    10: STOPPED: permit P2 needs T1 grounded. T1 G1
+    12: STOPPED: permit P1 needs T1 grounded. T1 G2
+    13: STOPPED: permit P1 needs T1 isolated. North L1 D1 CB1 T1
+    15: STOPPED: this would connect a source to ground. North L1 D1 CB1 G1
+    15: Wrong order: CB1 has to be open before you close D1. D1 CB1
+    finish: Not back to normal: D1, CB2, D2, G1, G2, TIE.
+    finish: Not canceled: P1.
+    """
+}
+
+test "a part that needs no ground may lose one, but not its isolation" {
+  ungrounded = model.read(samples.riverside_text.replace("isolate and ground", "isolate"))
+  out = "close TIE; open CB2; open CB1; open D2; open D1; issue P1 on T1; close G1; open G1"
+  back = "close D1; cancel P1; close D1; close D2; close CB1; close CB2; open TIE"
+  expect report(ungrounded, "{out}; return; {back}")
+    == "9: STOPPED: permit P1 needs T1 isolated. North L1 D1 CB1 T1"
+}
+
+test "a covered switch is left as it is, but one that's stuck or in place says so instead" {
+  yard = station("rule isolate CB1 for work")
+  steps = "{t1_out}; issue P1 on T1 CB1; close CB1"
+  expect report(yard, steps)
+    == "9: STOPPED: permit P1 needs CB1 left as it is.\n10: CB1 is already open."
+  expect report(yard, steps, Map.of_pairs([(id(yard, "CB1"), Position.open)])) == """
+    9: CB1 is stuck, and didn't close.
+    10: CB1 is already open.
+    16: CB1 is stuck, and didn't close.
+    17: Wrong order: CB1 has to be closed before you close CB2. CB2 T1 CB1
+    18: lost Hospital School
+    18: Hospital has to stay supplied. South L2 D3 CB3 T2 CB4 D4 BusB D6 TIE D5 BusA F1 Hospital
+    18: School has to stay supplied. South L2 D3 CB3 T2 CB4 D4 BusB D6 TIE D5 BusA F2 School
+    finish: Not back to normal: CB1.
+    """
+}
+
+test "the permit's first part that objects is named, whatever the reasons of the others" {
+  (parts, reason) = each(("T1 G1", "T1 grounded. T1 G1"), ("G1 T1", "G1 left as it is."))
+  expect report(station(), "{t1_out}; issue P1 on {parts}; open G1").lines()[0]
+    == "9: STOPPED: permit P1 needs {reason}"
+}
+
+test "a step that a permit stops is still checked for its order, but not for load" {
+  yard = riverside("rule isolate BusA for work\nrule move D2 only when CB2 is open")
+  steps = "open CB2; open D2; open D5; issue P1 on BusA; close CB2; close D2"
+  expect report(yard, steps).lines().filter(line => line.starts_with("6:")) == [
+    "6: STOPPED: permit P1 needs BusA isolated. North L1 D1 CB1 T1 CB2 D2 BusA",
+    "6: Wrong order: CB2 has to be open before you close D2. D2 CB2",
+  ]
+}
+
+const siding_text = """
+  source S
+  isolator D1 D2 D3
+  breaker CB
+  line L
+  ground G1 G2 G3
+  open D1
+  diagram
+  [S]-[D1]-+-[CB]-[L]-[D2]-+-[D3]-[G3]
+          [G1]            [G2]
+  """
+
+test "a spare ground may be opened, but the last can't be cut off, however near another is" {
+  (first, part, path) = each(
+    ("", "L", "L D2 D3 G3"),
+    ("", "D2", "D2 D3 G3"),
+    ("", "CB", "CB L D2 D3 G3"),
+    ("open CB", "CB", "CB L D2 D3 G3"),
+  )
+  found = report(model.read(siding_text), "{first}; issue P1 on {part}; open G2; open D3")
+  expect found.lines().map(line => line.cut(':').1 else "")
+    == [" STOPPED: permit P1 needs {part} grounded. {path}", " D3 is already closed."]
 }

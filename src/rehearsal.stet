@@ -34,7 +34,13 @@ pub fn rehearse(model: Model, plan: Plan, stuck: Stuck) -> List<Stage> {
   claim covers(plan.with_return(model).lines, result.map(stage => stage.point))
   claim each_follows(model, stuck, result)
   claim every at in 0..result.size {
-    takes_its_step(model.circuit, stuck, positions_before(model, result, at), result[at])
+    takes_its_step(
+      model,
+      stuck,
+      permits_before(result, at),
+      positions_before(model, result, at),
+      result[at],
+    )
   }
 
   claim if not is_faulted(model.circuit, model.normal) {
@@ -44,6 +50,9 @@ pub fn rehearse(model: Model, plan: Plan, stuck: Stuck) -> List<Stage> {
   claim every at in 0..result.size {
     tracks_permits(model, permits_before(result, at), result[at])
   }
+
+  // Whatever the steps, all that a permit covers stays ready for work while it's in force.
+  claim every stage in result { stage.permits.are_ready(model, stage.positions) }
 
   // The plan passes just when nothing is wrong at any stage.
   claim has_no_findings(result) == is_faultless(model, result)
@@ -192,16 +201,25 @@ spec fn follows(circuit: Circuit, stuck: Stuck, before: Positions, stage: Stage)
 }
 
 // Whether the stage's step moved its switch, unless that was in place or stuck, or would have
-// grounded a source. The reason is then the first finding, which is the one that's traced.
-spec fn takes_its_step(circuit: Circuit, stuck: Stuck, before: Positions, stage: Stage) -> Bool {
+// grounded a source or gone against a permit. The reason is then the first finding, which is the
+// one that's traced.
+spec fn takes_its_step(
+  model: Model,
+  stuck: Stuck,
+  permits: Permits,
+  before: Positions,
+  stage: Stage,
+) -> Bool {
   :step(Numbered { instruction: :move(step), .. }) =
     stage.point else return identical(stage.positions, before)
   moved = switching.after(before, step)
   is_in_place = before.at(step.switch) == step.to
   is_stuck = stuck.get(step.switch) == before.at(step.switch)
-  if not (is_in_place or is_stuck or is_faulted(circuit, moved)) {
-    return identical(stage.positions, moved)
-      and every found in stage.findings { found.problem is not :stopped }
+  is_fault = is_faulted(model.circuit, moved)
+  if not (is_in_place or is_stuck or is_fault) and permits.allow_step(model, before, step) {
+    return identical(stage.positions, moved) and every found in stage.findings {
+      found.problem is not (:stopped | :stopped_by_permit(_, _, _))
+    }
   }
 
   first = stage.findings.first() else return false
@@ -210,9 +228,11 @@ spec fn takes_its_step(circuit: Circuit, stuck: Stuck, before: Positions, stage:
       first.problem == :already_there(step)
     } else if is_stuck {
       first.problem == :stuck(step)
-    } else {
+    } else if is_fault {
       first.problem is :stopped
-        and is_path(circuit, moved.open, :kind(:source), :kind(:ground), first.path)
+        and is_path(model.circuit, moved.open, :kind(:source), :kind(:ground), first.path)
+    } else {
+      first.problem is :stopped_by_permit(_, _, _)
     }
 }
 
@@ -249,8 +269,12 @@ fn advance(
 ) -> Stage {
   claim result.point == point
   claim follows(model.circuit, stuck, before, result)
-  claim takes_its_step(model.circuit, stuck, before, result)
+  claim takes_its_step(model, stuck, old permits, before, result)
   claim tracks_permits(model, old permits, result)
+  claim if (old permits).are_ready(model, before) {
+    result.permits.are_ready(model, result.positions)
+  }
+
   claim if is_faulted(model.circuit, result.positions) { is_faulted(model.circuit, before) }
   claim result.standing.is_empty() == breaks_no_rule(model, result.positions)
   claim if known.is_empty() {
@@ -264,11 +288,8 @@ fn advance(
     :start => []
     :work => model.rules.check_work(model.circuit, positions)
     :step(numbered) => match numbered.instruction {
-      :move(step) => {
-        outcome = switching.carry_out(model.circuit, edit positions, stuck, step)
-        judge_step(model, positions, step, outcome)
-          + model.rules.check_step(model.circuit, before, step)
-      }
+      :move(step) => attempt(model, stuck, permits, edit positions, step)
+        + model.rules.check_step(model.circuit, before, step)
       :issue(permit) => permits.issue(model, positions, permit)
       :cancel(name) => permits.cancel(name)
     }
@@ -285,6 +306,24 @@ fn advance(
     findings: findings + begun,
     standing,
   }
+}
+
+// A permit is only asked about a step that would otherwise be done.
+fn attempt(
+  model: Model,
+  stuck: Stuck,
+  permits: Permits,
+  edit positions: Positions,
+  step: Step,
+) -> List<Finding> {
+  var after = positions
+  outcome = switching.carry_out(model.circuit, edit after, stuck, step)
+  if outcome is :done and permits.objection(model, positions, step) is some(found) {
+    return [found]
+  }
+
+  positions = after
+  judge_step(model, positions, step, outcome)
 }
 
 fn judge_step(model: Model, after: Positions, step: Step, outcome: Outcome) -> List<Finding> {

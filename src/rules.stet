@@ -150,13 +150,7 @@ pub fn Rules.check_work(self, circuit: Circuit, positions: Positions) -> List<Fi
 pub fn Worksite.check(self, circuit: Circuit, positions: Positions) -> Finding? {
   claim (result is none) == @is_ready(circuit, positions)
 
-  // An open switch can be safe on one side and live on the other.
-  sides: List<Id> = if circuit.kind(@part).is_switch() {
-    circuit.parts[@part].neighbors
-  } else {
-    [@part]
-  }
-
+  sides = @sides(circuit)
   for at, side in sides {
     invariant every i in 0..at { survey.is_isolated(circuit, positions, sides[i]) }
 
@@ -171,6 +165,11 @@ pub fn Worksite.check(self, circuit: Circuit, positions: Positions) -> Finding? 
   }
 
   none
+}
+
+// An open switch can be safe on one side and live on the other.
+pub fn Worksite.sides(self, circuit: Circuit) -> List<Id> {
+  if circuit.kind(@part).is_switch() { circuit.parts[@part].neighbors } else { [@part] }
 }
 
 // Finds the path from an ungrounded side of the part to a ground that doesn't count, if there's
@@ -201,7 +200,7 @@ fn missing_ground(
 
 // Returns the path that keeps a part from being isolated: a closed one from a source if there is
 // one, or else one that only breakers hold open.
-fn exposure(circuit: Circuit, positions: Positions, part: Id) -> List<Id>? {
+pub fn exposure(circuit: Circuit, positions: Positions, part: Id) -> List<Id>? {
   claim (result is none) == survey.is_isolated(circuit, positions, part)
 
   feed(circuit, positions.open, part) else feed(circuit, survey.gaps(circuit, positions), part)

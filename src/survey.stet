@@ -95,6 +95,24 @@ fn direct_grounding(circuit: Circuit, positions: Positions) -> List<Bool> {
   claim result.size == circuit.parts.size
   claim every id in 0..result.size { result[id] == has_direct_ground(circuit, positions, id) }
 
+  blocked = ground_obstacles(circuit, positions)
+  prove every id in 0..circuit.parts.size {
+    every route: Route {
+      is_direct_ground(circuit, positions, id, route.path)
+        == is_path(circuit, blocked, :kind(:ground), :part(id), route.path)
+    }
+  }
+
+  paths.reached(circuit, blocked, :kind(:ground))
+}
+
+// Returns a path that counts as a ground, from a part that isn't a barrier to a grounding switch.
+pub fn ground_path(circuit: Circuit, positions: Positions, id: Id) -> List<Id>? {
+  paths.find(circuit, ground_obstacles(circuit, positions), :part(id), :kind(:ground))
+}
+
+// The open switches and the barriers.
+fn ground_obstacles(circuit: Circuit, positions: Positions) -> Set<Id> {
   var blocked = positions.open
   for id, part in circuit.parts {
     invariant every other in 0..circuit.parts.size {
@@ -105,14 +123,7 @@ fn direct_grounding(circuit: Circuit, positions: Positions) -> List<Bool> {
     if part.kind.is_barrier() { blocked.add(id) }
   }
 
-  prove every id in 0..circuit.parts.size {
-    every route: Route {
-      is_direct_ground(circuit, positions, id, route.path)
-        == is_path(circuit, blocked, :kind(:ground), :part(id), route.path)
-    }
-  }
-
-  paths.reached(circuit, blocked, :kind(:ground))
+  blocked
 }
 
 table condition(live: Bool, exposed: Bool, grounded: Bool) -> Condition {
