@@ -339,7 +339,7 @@ test "work on any part is judged as it would be by hand, wherever the grounds ar
   station = model.read(drill.model_text())
   for open in draws {
     positions = Positions { open: Set.of(open.map(item => id(station, name(item)))) }
-    findings = station.rules.check_work(station.circuit, positions)
+    findings = station.rules.check_work(station.circuit, positions, Set())
     drill.check_findings(station, findings, drill.work_problems(open))
   }
 }

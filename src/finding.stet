@@ -21,6 +21,7 @@ pub type Problem =
   | not_isolated(Id)
   | not_grounded(Id)
   | ground_beyond(part: Id, barrier: Id)
+  | no_permit(Id)
 
 // `path` is the path behind the problem. It's empty if the problem is only where a switch stands.
 pub data Finding { problem: Problem, path: List<Id> = [] }
@@ -54,5 +55,6 @@ pub fn Problem.describe(self, circuit: Circuit) -> Text {
       reason = "a ground doesn't count through {circuit.name(barrier)}"
       "{circuit.name(part)} isn't grounded for the work: {reason}."
     }
+    :no_permit(part) => "No permit was issued for the work on {circuit.name(part)}."
   }
 }

@@ -9,7 +9,8 @@ import ./switching { Step }
 pub data Permit { name: Text, parts: List<Id> }
 
 pub data Permits {
-  in_force: List<Permit> = [],  // in order of issue
+  in_force: List<Permit> = [],    // in order of issue
+  ever_covered: Set<Id> = Set(),  // by those, or by one that has been canceled
 }
 
 // What a permit needs of a part for as long as it's in force.
@@ -46,14 +47,20 @@ pub fn Permits.issue(
 ) -> List<Finding> {
   claim result.is_empty() == (old self).can_issue(model, positions, permit)
   claim @in_force == if result.is_empty() { old @in_force + [permit] } else { old @in_force }
+  claim every id: Id {
+    @ever_covered.has(id)
+      == ((old @ever_covered).has(id) or (result.is_empty() and permit.parts.has(id)))
+  }
 
   if @in_force.any(other => other.name == permit.name) {
     return [Finding { problem: :already_in_force(permit.name) }]
   }
 
   refusals = permit.parts.filter_map(part => refusal(model, positions, part))
-  if refusals.is_empty() { @in_force.push(permit) }
-  refusals
+  if not refusals.is_empty() { return refusals }
+  @in_force.push(permit)
+  @ever_covered.extend(permit.parts)
+  []
 }
 
 fn refusal(model: Model, positions: Positions, part: Id) -> Finding? {
@@ -64,6 +71,7 @@ fn refusal(model: Model, positions: Positions, part: Id) -> Finding? {
 pub fn Permits.cancel(edit self, name: Str) -> List<Finding> {
   claim result.is_empty() == (old self).has(name)
   claim @in_force == (old @in_force).filter(permit => permit.name != name)
+  claim identical(@ever_covered, old @ever_covered)
 
   count = @in_force.size
   @in_force.retain(permit => permit.name != name)

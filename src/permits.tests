@@ -131,3 +131,28 @@ test "a spare ground may be opened, but the last can't be cut off, however near 
   expect found.lines().map(line => line.cut(':').1 else "")
     == [" STOPPED: permit P1 needs {part} grounded. {path}", " D3 is already closed."]
 }
+
+const t1_back = "open G2; open G1; close D1; close D2; close CB1; close CB2"
+
+test "a plan may work on one transformer and then the other, with a permit for each" {
+  yard = station("rule isolate and ground T2 for work\nrule permit before work")
+  first = "{t1_out}; issue P1 on T1; cancel P1; {t1_back}"
+  t2_out = "open CB4; open CB3; open D4; open D3; close G3; close G4"
+  t2_back = "open G4; open G3; close D3; close D4; close CB3; close CB4; open TIE"
+  expect report(yard, "{first}; {t2_out}; issue P1 on T2; return; cancel P1; {t2_back}") == ""
+  expect report(yard, "{first}; {t2_out}; return; {t2_back}")
+    == "work: No permit was issued for the work on T2."
+}
+
+test "a rule for work is judged at the return, unless a permit on its part came into force" {
+  back = "cancel P1; {t1_back}; return; open TIE"
+  expect report(station(), "{t1_out}; issue P1 on T1; {back}") == ""
+  expect report(station(), "{t1_out}; issue P1 on {each("G1", "T1 L1")}; {back}")
+    .ends_with("work: T1 isn't isolated for the work. North L1 D1 CB1 T1")
+}
+
+test "a permit after the return is too late, which is one problem however many rules the part has" {
+  yard = station("rule permit before work\n{each("", "rule isolate T1 for work")}")
+  expect report(yard, "return; {t1_out}; issue P1 on T1; cancel P1; {t1_back}; open TIE")
+    == "work: No permit was issued for the work on T1."
+}

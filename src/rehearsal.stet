@@ -114,7 +114,7 @@ spec fn is_proper(
 ) -> Bool {
   match point {
     :start => true
-    :work => model.rules.allow_work(model.circuit, after)
+    :work => model.rules.allow_work(model.circuit, after, permits.ever_covered)
     :step(Numbered { instruction: :move(step), .. }) => after.at(step.switch)
         != before.at(step.switch)
       and model.rules.allow_step(before, step)
@@ -176,14 +176,19 @@ spec fn permits_before(stages: [Stage], at: Int) -> Permits {
 }
 
 // Whether a permit came into force just if it could be issued, and ended just if it was canceled.
+// A part counts as having had a permit from when one comes into force on it.
 spec fn tracks_permits(model: Model, before: Permits, stage: Stage) -> Bool {
-  in_force = stage.permits.in_force
+  Permits { in_force, ever_covered } = stage.permits
   match stage.point {
     :step(Numbered { instruction: :issue(permit), .. })
       if before.can_issue(model, stage.positions, permit) => in_force == before.in_force + [permit]
-    :step(Numbered { instruction: :cancel(name), .. }) =>
-      in_force == before.in_force.filter(permit => permit.name != name)
-    else => in_force == before.in_force
+        and every id: Id {
+          ever_covered.has(id) == (before.ever_covered.has(id) or permit.parts.has(id))
+        }
+    :step(Numbered { instruction: :cancel(name), .. }) => in_force
+        == before.in_force.filter(permit => permit.name != name)
+      and ever_covered == before.ever_covered
+    else => stage.permits == before
   }
 }
 
@@ -286,7 +291,7 @@ fn advance(
   var positions = before
   findings: List<Finding> = match point {
     :start => []
-    :work => model.rules.check_work(model.circuit, positions)
+    :work => model.rules.check_work(model.circuit, positions, permits.ever_covered)
     :step(numbered) => match numbered.instruction {
       :move(step) => attempt(model, stuck, permits, edit positions, step)
         + model.rules.check_step(model.circuit, before, step)

@@ -14,6 +14,7 @@ pub fn add(edit model: Model, words: [Str], line: Int) {
     ["never", "connect", one, "to", other] =>
       model.rules.keep_apart.add((model.find(one, line), model.find(other, line)))
     ["isolate", "before", "grounding"] => model.rules.isolate_before_grounding = true
+    ["permit", "before", "work"] => model.rules.permit_before_work = true
     ["isolate", name, "for", "work"] => model.rules.worksites.push_unique(Worksite {
       part: model.find(name, line),
       needs_ground: false,

@@ -18,6 +18,7 @@ pub data Rules {
   isolate_before_grounding: Bool = false,
   interlocks: List<Interlock> = [],
   worksites: List<Worksite> = [],
+  permit_before_work: Bool = false,
 }
 
 // A broken rule that stays broken until a later step mends it.
@@ -112,8 +113,16 @@ pub fn Rules.check_step(self, circuit: Circuit, before: Positions, step: Step) -
     })
 }
 
-pub spec fn Rules.allow_work(self, circuit: Circuit, positions: Positions) -> Bool {
-  every site in @worksites { site.is_ready(circuit, positions) }
+// `permitted` has each part that a permit has covered by the time of the return.
+pub spec fn Rules.allow_work(
+  self,
+  circuit: Circuit,
+  positions: Positions,
+  permitted: Set<Id>,
+) -> Bool {
+  every site in @worksites {
+    permitted.has(site.part) or (not @permit_before_work and site.is_ready(circuit, positions))
+  }
 }
 
 // What a permit needs of a part: a ground too, unless its only rule for work is to isolate it.
@@ -141,10 +150,21 @@ spec fn Worksite.is_ready_at(self, circuit: Circuit, positions: Positions, id: I
     and (not @needs_ground or survey.is_grounded(circuit, positions, id))
 }
 
-pub fn Rules.check_work(self, circuit: Circuit, positions: Positions) -> List<Finding> {
-  claim result.is_empty() == @allow_work(circuit, positions)
+pub fn Rules.check_work(
+  self,
+  circuit: Circuit,
+  positions: Positions,
+  permitted: Set<Id>,
+) -> List<Finding> {
+  claim result.is_empty() == @allow_work(circuit, positions, permitted)
 
-  @worksites.filter_map(site => site.check(circuit, positions))
+  sites = @worksites.filter(site => not permitted.has(site.part))
+  if not @permit_before_work {
+    return sites.filter_map(site => site.check(circuit, positions))
+  }
+
+  // A part may have both rules for work, and that's still one problem.
+  Set.of(sites.map(site => site.part)).map(part => Finding { problem: :no_permit(part) })
 }
 
 pub fn Worksite.check(self, circuit: Circuit, positions: Positions) -> Finding? {
