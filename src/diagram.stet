@@ -11,6 +11,7 @@ pub data Scene {
   positions: Positions,
   conditions: List<Condition>,
   stuck: Stuck = Map(),
+  covered: Set<Id> = Set(),  // by a permit
   path: Set<Id> = Set(),
 }
 
@@ -52,17 +53,18 @@ claim every condition: Condition {
 }
 
 // Each is as wide as the `[name]` that it replaces.
-fn symbol(kind: Kind, position: Position, name: Str) -> Text {
+fn symbol(kind: Kind, position: Position, name: Str, is_covered: Bool) -> Text {
+  label = if is_covered { "*{name}" } else { " {name}" }
   match (kind, position) {
-    (:breaker, :closed) => "■ {name}"
-    (:breaker, :open) => "□ {name}"
-    (:isolator, :closed) => "● {name}"
-    (:isolator, :open) => "○ {name}"
-    (:ground, :closed) => "▼ {name}"
-    (:ground, :open) => "▽ {name}"
+    (:breaker, :closed) => "■{label}"
+    (:breaker, :open) => "□{label}"
+    (:isolator, :closed) => "●{label}"
+    (:isolator, :open) => "○{label}"
+    (:ground, :closed) => "▼{label}"
+    (:ground, :open) => "▽{label}"
     (:source, _) => "({name})"
-    (:customer, _) => "⌂ {name}"
-    else => "[{name}]"
+    (:customer, _) => "⌂{label}"
+    else => if is_covered { "*{name}*" } else { "[{name}]" }
   }
 }
 
@@ -78,13 +80,17 @@ pub fn paint(edit frame: Frame, model: Model, scene: Scene, left: Int = 0, top: 
   for id, spot in model.drawing.spots {
     (column, row) = (spot.column - left, spot.row - top)
     if not 0 <= row < frame.rows { continue }
+    is_covered = scene.covered.has(id)
     text = match spot.mark {
-      :part(name) => symbol(model.circuit.kind(id), scene.positions.at(id), name)
+      :part(name) => symbol(model.circuit.kind(id), scene.positions.at(id), name, is_covered)
       else => wire(scene.conditions[id], spot.arms)
     }
 
-    frame.put(column, row, text, scene.style_of(id))
-    if scene.stuck.has(id) { frame.put(column + 1, row, "!", stuck_style) }
+    // The underline still marks a covered breaker whose * gives way to a !.
+    frame.put(column, row, text, Style { ..scene.style_of(id), underline: is_covered })
+    if scene.stuck.has(id) {
+      frame.put(column + 1, row, "!", Style { ..stuck_style, underline: is_covered })
+    }
   }
 }
 

@@ -18,7 +18,9 @@ table Pan | key: Char | columns: Int | rows: Int {
 }
 
 pub fn show(edit app: App, scene: Scene, columns: Size, max_rows: Size) {
-  legend_rows = if max_rows >= min_rows_for_legend { 2 } else { 0 }
+  // The legend is the same at every stage, so that the panels don't jump from step to step.
+  has_permits = app.stages.value.any(stage => not stage.permits.in_force.is_empty())
+  legend_rows = if max_rows < min_rows_for_legend { 0 } else if has_permits { 3 } else { 2 }
   height = Size(min(app.model.drawing.rows + legend_rows + border, max_rows))
   across = Axis { total: app.model.drawing.columns, visible: columns - border }
   down = Axis { total: app.model.drawing.rows, visible: height - legend_rows - border }
@@ -33,7 +35,7 @@ pub fn show(edit app: App, scene: Scene, columns: Size, max_rows: Size) {
   title = if more.is_empty() { "Diagram" } else { "Diagram (more {more}, H J K L to pan)" }
   ui.panel(title, height: :fixed(height), () => {
     ui.canvas((edit frame) => diagram.paint(edit frame, app.model.value, scene, left, top))
-    if legend_rows > 0 { legend() }
+    if legend_rows > 0 { legend(has_permits) }
   })
 }
 
@@ -45,9 +47,14 @@ fn corner(app: App, across: Axis, down: Axis) -> (Int, Int) {
   (across.center(spot.column), down.center(spot.row))
 }
 
-fn legend() {
+fn legend(has_permits: Bool) {
   ui.styled_text(Condition.all.map(legend_entry), wraps: false)
   ui.label(symbols, style: Style { dim: true })
+  if has_permits {
+    mark = Run { text: "*underlined*", style: Style { underline: true } }
+    meaning = Run { text: " covered by a permit", style: Style { dim: true } }
+    ui.styled_text([mark, meaning], wraps: false)
+  }
 }
 
 fn legend_entry(condition: Condition) -> Run {

@@ -38,6 +38,8 @@ pub spec fn Permits.can_issue(self, model: Model, positions: Positions, permit: 
   not @has(permit.name) and permit.is_ready(model, positions)
 }
 
+pub fn Permits.covered(self) -> Set<Id> { Set.of(@in_force.flat_map(permit => permit.parts)) }
+
 // Returns the reasons that the permit is refused, if it is.
 pub fn Permits.issue(
   edit self,

@@ -19,7 +19,13 @@ const muted = Style { dim: true }
 pub fn show(edit app: App) {
   positions = app.stage().positions
   conditions = survey.conditions(app.model.circuit, positions)
-  scene = Scene { positions, conditions, stuck: app.stuck, path: Set.of(app.traced_path()) }
+  scene = Scene {
+    positions,
+    conditions,
+    stuck: app.stuck,
+    covered: app.stage().permits.covered(),
+    path: Set.of(app.traced_path()),
+  }
 
   heading(app)
   ui.with_size((columns, rows) => {
@@ -113,6 +119,10 @@ fn stage_details(app: App, conditions: [Condition]) {
   stage = app.stage()
   names_line(circuit, "Loses supply", stage.supply.lost, warning)
   problem_lines(circuit, stage, app.traced)
+  for permit in stage.permits.in_force {
+    names_line(circuit, "Permit {permit.name}", permit.parts, Style { bold: true })
+  }
+
   names_line(circuit, "Supply restored", stage.supply.restored, success)
   names_line(circuit, "Still without supply", stage.supply.still_off, Style {})
   equipment_lines(circuit, conditions)
