@@ -21,6 +21,7 @@ pub table Need | words: Str {
 }
 
 pub spec fn Permit.is_ready(self, model: Model, positions: Positions) -> Bool {
+  opaque
   every part in @parts {
     model.rules.permit_site(part).is_ready(model.circuit, positions)
   }

@@ -54,14 +54,27 @@ pub fn rehearse(model: Model, plan: Plan, stuck: Stuck) -> List<Stage> {
   // Whatever the steps, all that a permit covers stays ready for work while it's in force.
   claim every stage in result { stage.permits.are_ready(model, stage.positions) }
 
+  // No switch is moved while a crew is working on it.
+  claim every at in 0..result.size {
+    moves_nothing_covered(positions_before(model, result, at), result[at])
+  }
+
   // The plan passes just when nothing is wrong at any stage.
   claim has_no_findings(result) == is_faultless(model, result)
+
+  // If it passes, every crew got its permit, and none is still at work.
+  claim if has_no_findings(result) {
+    result[result.size - 1].permits.in_force.is_empty() and every stage in result {
+      if action_at(stage.point) is :step(:issue(permit)) { stage.permits.in_force.has(permit) }
+    }
+  }
 
   var stages = List<Stage>(), positions = model.normal, permits = Permits {}
   planned = points(plan.with_return(model))
   for point in planned {
     invariant identical(positions, positions_before(model, stages, stages.size))
     invariant identical(permits, permits_before(stages, stages.size))
+    invariant permits.are_ready(model, positions)
     invariant has_no_findings(stages) == is_faultless(model, stages)
     invariant if has_no_findings(stages) and stages.last() is some(last) {
       last.standing.is_empty()
@@ -112,15 +125,17 @@ spec fn is_proper(
   after: Positions,
   point: Point,
 ) -> Bool {
+  opaque
   match point {
     :start => true
     :work => model.rules.allow_work(model.circuit, after, permits.ever_covered)
-    :step(Numbered { instruction: :move(step), .. }) => after.at(step.switch)
-        != before.at(step.switch)
-      and model.rules.allow_step(before, step)
-      and not is_under_load(model.circuit, after, step.switch)
-    :step(Numbered { instruction: :issue(permit), .. }) => permits.can_issue(model, after, permit)
-    :step(Numbered { instruction: :cancel(name), .. }) => permits.has(name)
+    :step(numbered) => match numbered.instruction {
+      :move(step) => after.at(step.switch) != before.at(step.switch)
+        and model.rules.allow_step(before, step)
+        and not is_under_load(model.circuit, after, step.switch)
+      :issue(permit) => permits.can_issue(model, after, permit)
+      :cancel(name) => permits.has(name)
+    }
     :finish => permits.in_force.is_empty() and every id: Id { after.at(id) == model.normal.at(id) }
   }
 }
@@ -192,6 +207,12 @@ spec fn tracks_permits(model: Model, before: Permits, stage: Stage) -> Bool {
   }
 }
 
+spec fn moves_nothing_covered(before: Positions, stage: Stage) -> Bool {
+  every permit in stage.permits.in_force {
+    every part in permit.parts { stage.positions.at(part) == before.at(part) }
+  }
+}
+
 // Whether the stage lists just the customers that it cut off, moved no switch but that of its own
 // step, and freed no stuck breaker.
 spec fn follows(circuit: Circuit, stuck: Stuck, before: Positions, stage: Stage) -> Bool {
@@ -215,6 +236,7 @@ spec fn takes_its_step(
   before: Positions,
   stage: Stage,
 ) -> Bool {
+  opaque
   :step(Numbered { instruction: :move(step), .. }) =
     stage.point else return identical(stage.positions, before)
   moved = switching.after(before, step)
@@ -276,6 +298,7 @@ fn advance(
   claim follows(model.circuit, stuck, before, result)
   claim takes_its_step(model, stuck, old permits, before, result)
   claim tracks_permits(model, old permits, result)
+  claim moves_nothing_covered(before, result)
   claim if (old permits).are_ready(model, before) {
     result.permits.are_ready(model, result.positions)
   }
@@ -321,6 +344,8 @@ fn attempt(
   edit positions: Positions,
   step: Step,
 ) -> List<Finding> {
+  claim if permits.are_ready(model, old positions) { permits.are_ready(model, positions) }
+
   var after = positions
   outcome = switching.carry_out(model.circuit, edit after, stuck, step)
   if outcome is :done and permits.objection(model, positions, step) is some(found) {
