@@ -12,6 +12,10 @@ import ./yards { Yard, name, names, pick }
 
 data Move { switch: Size, opens: Bool }
 
+pub data Job { permit: Text, parts: List<Size> }
+
+type Entry = move(Move) | issue(Job) | cancel(permit: Text)
+
 pub type Drill {
   pub readonly yard: Yard,
   protected: List<Size> = [],
@@ -19,8 +23,9 @@ pub type Drill {
   isolates_first: Bool = false,
   interlocks: List<(Move, Move)> = [],  // a step, and how another switch has to stand for it
   worksites: Map<Size, Bool> = Map(),   // with whether it needs a ground
-  outage: List<Move> = [],
-  written_return: List<Move>? = none,
+  needs_permits: Bool = false,
+  outage: List<Entry> = [],
+  written_return: List<Entry>? = none,
   stuck_open: Map<Size, Bool> = Map(),  // false for a breaker that's stuck closed
 }
 
@@ -28,6 +33,7 @@ pub type Drill {
 pub data Expected {
   title: Text,
   open: Set<Size>,
+  jobs: List<Job> = [],  // whose permits are in force
   lost: List<Size> = [],
   restored: List<Size> = [],
   still_off: List<Size> = [],
@@ -51,9 +57,7 @@ pub fn Drill.new(seed: u64) -> Drill {
   yard = Yard(edit rng)
   var drill = Drill { yard, isolates_first: rng.chance(0.8) }
   for _ in 0..rng.below(4) { drill.add_rule(edit rng) }
-  for breaker in yard.all([:breaker]) {
-    if rng.chance(0.15) { drill.stuck_open[breaker] = rng.chance(0.5) }
-  }
+  drill.stick_breakers(edit rng)
 
   // A careful trainee leaves out the steps that would go wrong at once, so some plans pass.
   is_careful = rng.chance(0.4)
@@ -61,9 +65,9 @@ pub fn Drill.new(seed: u64) -> Drill {
   for _ in 0..rng.below(7) {
     var step = drill.any_move(edit rng)
     if rng.chance(0.9) { step.opens = not open.has(step.switch) }
-    outcome = drill.attempt(step, open, drill.outage.size + 1)
+    outcome = drill.follow(:move(step), Expected { title: "", open }, drill.outage.size + 1)
     if is_careful and not outcome.problems.is_empty() { continue }
-    drill.outage.push(step)
+    drill.outage.push(:move(step))
     open = outcome.open
   }
 
@@ -74,6 +78,58 @@ pub fn Drill.new(seed: u64) -> Drill {
   }
 
   drill
+}
+
+// A random plan seldom makes anything ready for a permit, so this starts with much of the yard
+// isolated and grounded.
+pub fn Drill.with_permits(seed: u64) -> Drill {
+  var rng = random.new(seed)
+  var drill = switched_out(edit rng)
+  while drill.ready_parts().size < 3 { drill = switched_out(edit rng) }
+  drill.needs_permits = rng.chance(0.3)
+  for _ in 0..rng.below(4) { drill.add_rule(edit rng) }
+  drill.stick_breakers(edit rng)
+  ready = drill.ready_parts()
+  entries = List.filled_by(12, _ => drill.any_entry(edit rng, ready))
+  if rng.chance(0.5) {
+    drill.outage = entries
+  } else {
+    at = rng.below(entries.size)
+    (drill.outage, drill.written_return) = (entries[..at], entries[at..])
+  }
+
+  drill
+}
+
+fn switched_out(edit rng: Rng) -> Drill {
+  var yard = Yard(edit rng)
+  yard.normally_open.extend(yard.all([:isolator]).filter(_ => rng.chance(0.5)))
+  for ground in yard.all([:ground]).filter(_ => rng.chance(0.7)) {
+    open = yard.normally_open.filter(each => each != ground)
+    if yard.labels(open)[ground] != "live" { yard.normally_open = open }
+  }
+
+  ungrounded = yard.parts().filter(_ => rng.chance(0.3))
+  Drill { yard, worksites: Map.of(ungrounded, part => (part, false)) }
+}
+
+fn Drill.ready_parts(self) -> List<Size> {
+  refusals = @refusals(@yard.parts(), @yard.normally_open)
+  @yard.parts().filter(part => not refusals.any((words, _) => words.contains(name(part))))
+}
+
+fn Drill.any_entry(self, edit rng: Rng, ready: [Size]) -> Entry {
+  permit = "W{rng.below(3)}"
+  if rng.chance(0.55) { return :move(@any_move(edit rng)) }
+  if rng.chance(0.25) { return :cancel(permit) }
+  choices = if ready.is_empty() or rng.chance(0.2) { @yard.parts() } else { ready }
+  :issue(Job { permit, parts: rng.sample(choices, min(rng.between(1, 3), choices.size)) })
+}
+
+fn Drill.stick_breakers(edit self, edit rng: Rng) {
+  for breaker in @yard.all([:breaker]) {
+    if rng.chance(0.15) { @stuck_open[breaker] = rng.chance(0.5) }
+  }
 }
 
 fn Drill.add_rule(edit self, edit rng: Rng) {
@@ -102,6 +158,14 @@ fn Move.state(self) -> Text {
 
 fn Move.words(self) -> Text { "{@verb()} {name(@switch)}" }
 
+fn Entry.words(self) -> Text {
+  match self {
+    :move(step) => step.words()
+    :issue(job) => "issue {job.permit} on {names(job.parts, " ")}"
+    :cancel(permit) => "cancel {permit}"
+  }
+}
+
 fn Move.applied_to(self, open: Set<Size>) -> Set<Size> {
   if @opens { open.union(Set.of([@switch])) } else { open.filter(each => each != @switch) }
 }
@@ -110,6 +174,7 @@ pub fn Drill.model_text(self) -> Text {
   var rules = @protected.map(customer => "keep {name(customer)} supplied")
   if @protected == @yard.all([:customer]) { rules = ["keep all customers supplied"] }
   if @isolates_first { rules.push("isolate before grounding") }
+  if @needs_permits { rules.push("permit before work") }
   for (one, other) in @apart { rules.push("never connect {name(one)} to {name(other)}") }
   for (step, other) in @interlocks {
     rules.push("{step.words()} only when {name(other.switch)} is {other.state()}")
@@ -134,28 +199,45 @@ pub fn Drill.stuck(self, station: Model) -> Stuck {
   }))
 }
 
-fn Drill.return_steps(self) -> List<Move> {
-  @written_return else @outage.reversed().map(step => Move { ..step, opens: not step.opens })
+fn Drill.return_steps(self) -> List<Entry> {
+  if @written_return is some(entries) { return entries }
+  var undone = List<Entry>(), canceled = Set<Text>()
+  for entry in @outage.reversed() {
+    match entry {
+      :move(step) => undone.push(:move(Move { ..step, opens: not step.opens }))
+      :issue(job) => if not canceled.has(job.permit) { undone.push(:cancel(job.permit)) }
+      :cancel(permit) => canceled.add(permit)
+    }
+  }
+
+  undone
 }
 
 pub fn Drill.rehearse(self) -> List<Expected> {
-  var open = copy @yard.normally_open
-  var stages: List<Expected> = [Expected { title: "Normal service", open }]
-  for at, step in @outage {
-    stages.push(@attempt(step, open, at + 1))
-    open = stages[stages.size - 1].open
+  var stage = Expected { title: "Normal service", open: @yard.normally_open }
+  var stages: List<Expected> = [stage]
+  for at, entry in @outage {
+    stage = @follow(entry, stage, at + 1)
+    stages.push(stage)
   }
 
-  stages.push(Expected { title: "Work, then return", open, problems: @work_problems(open) })
-  for at, step in @return_steps() {
-    stages.push(@attempt(step, open, @outage.size + at + 1))
-    open = stages[stages.size - 1].open
+  permitted = stages.flat_map(earlier => earlier.jobs.flat_map(job => job.parts))
+  problems = @work_problems(stage.open, permitted)
+  stages.push(Expected { ..stage, title: "Work, then return", problems })
+  for at, entry in @return_steps() {
+    stage = @follow(entry, stage, @outage.size + at + 1)
+    stages.push(stage)
   }
 
-  var finish = Expected { title: "Back in service", open }
+  open = stage.open
+  var finish = Expected { title: "Back in service", open, jobs: stage.jobs }
   misplaced = @yard.parts().filter(part => open.has(part) != @yard.normally_open.has(part))
   if not misplaced.is_empty() {
     finish.problems["Not back to normal: {names(misplaced)}."] = []
+  }
+
+  if not stage.jobs.is_empty() {
+    finish.problems["Not canceled: {stage.jobs.map(job => job.permit).join(", ")}."] = []
   }
 
   stages.push(finish)
@@ -163,7 +245,25 @@ pub fn Drill.rehearse(self) -> List<Expected> {
   stages
 }
 
-fn Drill.attempt(self, step: Move, take open: Set<Size>, number: Int) -> Expected {
+fn Drill.follow(self, entry: Entry, before: Expected, number: Int) -> Expected {
+  var stage = Expected { title: "{number}. {entry.words()}", open: before.open, jobs: before.jobs }
+  in_force = before.jobs.map(job => job.permit)
+  match entry {
+    :move(step) => stage.problems = @attempt(step, edit stage.open, before.jobs)
+    :issue(job) if in_force.has(job.permit) =>
+      stage.problems["{job.permit} is already in force."] = []
+    :issue(job) => {
+      stage.problems = @refusals(job.parts, stage.open)
+      if stage.problems.is_empty() { stage.jobs.push(job) }
+    }
+    :cancel(permit) if in_force.find(permit) is some(at) => _ = stage.jobs.remove(at)
+    :cancel(permit) => stage.problems["{permit} isn't in force."] = []
+  }
+
+  stage
+}
+
+fn Drill.attempt(self, step: Move, edit open: Set<Size>, jobs: [Job]) -> Problems {
   var problems: Problems = Map()
   for (guarded, other) in @interlocks {
     if guarded != step or open.has(other.switch) == other.opens { continue }
@@ -180,6 +280,8 @@ fn Drill.attempt(self, step: Move, take open: Set<Size>, number: Int) -> Expecte
     problems["{switch} is stuck, and didn't {step.verb()}."] = []
   } else if not faults.is_empty() {
     problems["STOPPED: this would connect a source to ground."] = faults
+  } else if @objection(step, open, jobs) is some((words, paths)) {
+    problems[words] = paths
   } else {
     open = step.applied_to(open)
     loads = @loads(step.switch, open)
@@ -188,7 +290,38 @@ fn Drill.attempt(self, step: Move, take open: Set<Size>, number: Int) -> Expecte
     }
   }
 
-  Expected { title: "{number}. {step.words()}", open, problems }
+  problems
+}
+
+fn Drill.needs_ground(self, part: Size) -> Bool { @worksites.get(part) else true }
+
+fn Drill.refusals(self, parts: [Size], open: Set<Size>) -> Problems {
+  reasons = @unready(Map.of(parts, part => (part, @needs_ground(part))), open)
+  Map.of_pairs(reasons.map((words, paths) => ("REFUSED: {words}", paths)))
+}
+
+fn Drill.objection(self, step: Move, open: Set<Size>, jobs: [Job]) -> (Text, List<List<Size>>)? {
+  after = step.applied_to(open)
+  for job in jobs {
+    for part in job.parts {
+      needs = "STOPPED: permit {job.permit} needs {name(part)}"
+      if part == step.switch { return ("{needs} left as it is.", []) }
+      for words, paths in @refusals([part], after) {
+        if words.contains("isolated") { return ("{needs} isolated.", paths) }
+        return ("{needs} grounded.", @cut_grounds(part, open, after))
+      }
+    }
+  }
+
+  none
+}
+
+// Returns the paths that ground a part now, and leave it by a wire that would have no ground after.
+fn Drill.cut_grounds(self, part: Size, open: Set<Size>, after: Set<Size>) -> List<List<Size>> {
+  labels = @yard.labels(after)
+  blocked = open.union(Set.of(@yard.barriers())).filter(item => item != part)
+  @yard.paths([part], @yard.all([:ground]), blocked)
+    .filter(path => path.size > 1 and labels[path[1]] == "isolated")
 }
 
 fn Drill.feeds(self, ends: [Size], open: Set<Size>) -> List<List<Size>> {
@@ -212,10 +345,21 @@ fn Drill.exposures(self, item: Size, open: Set<Size>) -> List<List<Size>> {
   if closed.is_empty() { @feeds([item], @yard.without_breakers(open)) } else { closed }
 }
 
-fn Drill.work_problems(self, open: Set<Size>) -> Problems {
+fn Drill.work_problems(self, open: Set<Size>, permitted: [Size] = []) -> Problems {
+  sites = @worksites.filter((part, _) => not permitted.has(part))
+  if not @needs_permits { return @unready(sites, open) }
+  var problems: Problems = Map()
+  for part, _ in sites {
+    problems["No permit was issued for the work on {name(part)}."] = []
+  }
+
+  problems
+}
+
+fn Drill.unready(self, sites: Map<Size, Bool>, open: Set<Size>) -> Problems {
   var problems: Problems = Map()
   labels = @yard.labels(open)
-  for part, needs_ground in @worksites {
+  for part, needs_ground in sites {
     item = @yard.items[part]
     var sides: List<Size> = if item.role is :breaker | :isolator | :ground {
       item.wired_to
@@ -297,6 +441,11 @@ fn Drill.check_findings(self, station: Model, findings: [Finding], expected: Pro
   problems = findings.map(found => found.problem.describe(station.circuit))
   expect problems.map(words => without_barrier(words)).sorted() == expected.keys().sorted()
   for index, found in findings {
+    if problems[index].starts_with("STOPPED") { expect index == 0 }
+    if problems[index].starts_with("REFUSED") {
+      expect without_barrier(problems[index]) == expected.keys()[index]
+    }
+
     paths = expected.get(without_barrier(problems[index])) else panic("it was expected")
     expect found.path.is_empty() == paths.is_empty()
     if paths.is_empty() { continue }
@@ -308,7 +457,12 @@ fn Drill.check_findings(self, station: Model, findings: [Finding], expected: Pro
 }
 
 test "any exercise has the stages, problems and paths that it would by hand" (seed: u64) {
-  drill = Drill(seed)
+  check_stages(Drill(seed))
+}
+
+test "so has any exercise with permits" (seed: u64) { check_stages(Drill.with_permits(seed)) }
+
+fn check_stages(drill: Drill) {
   station = model.read(drill.model_text())
   stages = rehearsal.rehearse(station, plan.read(station, drill.plan_text()), drill.stuck(station))
   by_hand = drill.rehearse()
@@ -317,6 +471,7 @@ test "any exercise has the stages, problems and paths that it would by hand" (se
     stage = stages[at]
     expect stage.positions.open == Set.of(expected.open.map(item => id(station, name(item))))
     expect station.circuit.names(stage.supply.lost) == names(expected.lost)
+    expect stage.permits.in_force.map(permit => permit.name) == expected.jobs.map(job => job.permit)
     drill.check_findings(station, stage.findings, expected.problems)
   }
 }
@@ -389,4 +544,17 @@ test "the exercises include every kind of problem, and plans that pass or only j
   for total in [0, 1] {
     expect longer.count(stages => stages.sum(stage => stage.problems.size) == total) >= 5
   }
+}
+
+test "the exercises with permits include each of their problems, and steps that they allow" {
+  stages =
+    List.filled_by(200, seed => Drill.with_permits(u64(seed))).flat_map(drill => drill.rehearse())
+  problems = stages.flat_map(stage => stage.problems.keys())
+  of_paperwork = ["REFUSED", "already in force", "isn't in force", "Not canceled", "No permit"]
+  for kind in of_paperwork[..] + ["left as it is.", " isolated.", " grounded."] {
+    expect problems.count(words => words.contains(kind)) >= 10
+  }
+
+  overlapping = stages.filter(stage => stage.jobs.size > 1 and stage.title.contains("open"))
+  expect overlapping.count(stage => stage.problems.is_empty()) >= 10
 }

@@ -61,6 +61,8 @@ fn check_details(screen: Screen, drill: Drill, stage: Expected) {
   expect screen.after("Supply restored").join(";") == names(stage.restored)
   expect screen.after("Still without supply").join(";") == names(stage.still_off)
   expect screen.after("Still wrong").sorted() == stage.still_wrong.sorted()
+  expect screen.details.filter(line => line.starts_with("Permit "))
+    == stage.jobs.map(job => "Permit {job.permit}: {names(job.parts)}")
   for words, paths in stage.problems {
     row = screen.details.find(words) else panic("each problem is shown")
     expect paths.is_empty() or drill.routes(paths).has(screen.details[row + 1])
@@ -101,12 +103,25 @@ fn check_diagram(screen: Screen, drill: Drill, stage: Expected) {
       expect style.color == if is_open { :usual } else { color_of(labels[item]) }
     }
 
-    expect is_open == ["□ ", "□!", "○ ", "▽ "].any(symbol => text.contains("{symbol}{name(item)}"))
+    is_covered = stage.jobs.any(job => job.parts.has(item))
+    expect style.underline == is_covered
+    if not text.contains("!{name(item)}") { expect text.contains("*{name(item)}") == is_covered }
+
+    gap = if is_covered { "*" } else { " " }
+    open_symbols = ["□{gap}", "□!", "○{gap}", "▽{gap}"]
+    expect is_open == open_symbols.any(symbol => text.contains("{symbol}{name(item)}"))
   }
 }
 
 test "every screen of an exercise shows what was worked out by hand" (seed: u64) {
-  drill = Drill(seed)
+  check_screens(Drill(seed))
+}
+
+test "so does every screen of an exercise with permits" (seed: u64) {
+  check_screens(Drill.with_permits(seed))
+}
+
+fn check_screens(drill: Drill) {
   station = model.read(drill.model_text())
   Fs.files["a.plan"] = drill.plan_text().into_bytes()
   var app = App(station, plan_file.load("a.plan", station))
