@@ -426,3 +426,11 @@ test "a permit that's refused is on no row, and leaves one of the same name as i
   screen = desk.press("n")
   expect screen.contains("P1 is already in force.") and screen.contains("│Permit P1: T1  ")
 }
+
+test "the sample with two crews passes, until a ground comes off before the second has finished" {
+  var desk = Desk(samples.two_crews_text)
+  screen = desk.press("rkk")
+  expect screen.contains("The plan passes")
+  expect screen.contains("Permit P1: T1") and screen.contains("Permit P2: T1")
+  expect desk.press("rj]k").contains("STOPPED: permit P2 needs T1 grounded.")
+}

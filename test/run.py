@@ -59,6 +59,11 @@ steps = [
     for bay in range(BAYS)
     for action in ["close E", "open W", "open A", "open B", "close G"]
 ]
+with_permits = [
+    line
+    for bay in range(BAYS)
+    for line in steps[5 * bay : 5 * bay + 5] + [f"issue P{bay} on L{bay} G{bay}"]
+]
 write("large.plan", [steps[1], steps[0]] + steps[2:])
 
 keyboard, terminal = pty.openpty()
@@ -71,10 +76,18 @@ try:
     press("n", "Loses supply: Town0")
     press("]", "The plan passes")
     press("w", "Saved.")
+    with open("large.plan") as saved:
+        assert saved.read().splitlines() == steps
+
+    write("large.plan", with_permits[:-2] + [with_permits[-1], with_permits[-2]])
+    press("l", "3 problems")  # Both parts are refused, and then there's nothing to cancel.
+    press("n", "REFUSED")
+    press("]", "The plan passes")
+    press("w", "Saved.")
     os.write(keyboard, b"q")
     assert program.wait(30) == 0
 finally:
     program.kill()
 
 with open("large.plan") as saved:
-    assert saved.read().splitlines() == steps
+    assert saved.read().splitlines() == with_permits
