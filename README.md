@@ -4,7 +4,7 @@ Steps a written switching plan through a model substation, on the whole terminal
     stet build
     tmp/main examples/riverside.model examples/t1-mistakes.plan
 
-That plan is an exercise: press `n` to find a problem, and `[` or `]` to move the step, until the plan passes. examples/t1-outage.plan is a correct one, and examples/main-bus.plan changes buses under load in examples/hilltop.model.
+That plan is an exercise: press `n` to find a problem, and `[` or `]` to move the step, until the plan passes. examples/t1-outage.plan is a correct one, examples/t1-two-crews.plan has two overlapping permits to work, and examples/main-bus.plan changes buses under load in examples/hilltop.model.
 
 ```
  Riverside 66/11 kV                                               ✗ 10 problems
@@ -46,13 +46,29 @@ space step  n problem  [ earlier  ] later  s stuck  ? keys  q quit
 | `?`, `q` | List the keys, or quit |
 
 ## Writing a plan
-Each line is `open SWITCH` or `close SWITCH`, and `#` begins a comment. A line that says `return` begins the return to service. Without one, the return is the plan undone from last step to first.
+Each line is `open SWITCH`, `close SWITCH`, `issue PERMIT on PART…` or `cancel PERMIT`, and `#` begins a comment. A line that says `return` begins the return to service. Without one, the return is the plan undone from last step to first.
 
 A plan passes if it keeps the instructor's rules, and:
 - no step would connect a source to ground,
 - no isolating switch makes or breaks current,
-- every step moves its switch, and
+- every `open` and `close` moves its switch,
+- every `issue` and `cancel` takes effect,
+- no permit is left in force, and
 - every switch ends in its normal position.
+
+### Permits to work
+A permit hands parts over to a crew, from its `issue` to its `cancel`. So a plan can have several jobs, in turn or at once, on either side of `return`.
+
+    issue P1 on T1 CB1
+    cancel P1
+
+Its name is any one word, and may be used again once it's canceled. Permits may overlap. A return that wasn't written undoes each `issue` with a `cancel`, unless a later line cancels that name, and it never issues a permit.
+
+**To be issued,** a permit needs each of its parts isolated and grounded, and a switch on both of its sides. A part whose only rule for work is `isolate X for work` needs no ground. If any part isn't ready, the whole permit is refused.
+
+**While it's in force,** a step is stopped if it would move a switch that the permit covers, end a covered part's isolation, even behind an open breaker, or leave one without the ground that it needs. Any other step is allowed, such as opening a spare ground.
+
+Each row's details list the permits in force. On the diagram, a covered part keeps its color, and is underlined and starred, as in `*T1*` and `□*CB1`. A stuck breaker keeps its `!` in place of the star.
 
 ## Writing a model
 ```
@@ -83,19 +99,22 @@ The kinds are `source`, `customer`, `line`, `transformer`, `bus`, `breaker`, `is
 | `never connect North to South` | a closed path joins the two |
 | `isolate before grounding` | a grounding switch is closed on something that isn't isolated |
 | `open D only when CB is open`, or with `close`, `move` and `is closed` | the step comes while the other switch stands the other way |
-| `isolate L1 for work`, `isolate and ground L1 for work` | that isn't so when the return to service begins |
+| `isolate L1 for work`, `isolate and ground L1 for work` | that isn't so when the return to service begins, and no permit on L1 came into force before then |
+| `permit before work` | a part has a rule for work, and no permit on it came into force before the return |
 
 ## What's proved
 For any circuit, plan and stuck breakers:
-- Each step of a plan gets one stage, in order. A return that wasn't written undoes the steps from last to first.
-- A step moves its switch, unless that's already in place or stuck, or the step would connect a source to ground through anything at all. The reason is then the step's first problem, and a stopped step has a real path from a source to ground.
+- Each step of a plan gets one stage, in order. A return that wasn't written undoes the steps from last to first. It cancels each permit that no later line does, and issues none.
+- An `open` or a `close` moves its switch, unless that's already in place or stuck, or the step would connect a source to ground through anything at all, move a switch under a permit or leave a part under one unready. The first of those is then the step's first problem, and a step that would ground a source has a real path from one to ground.
 - No model that's accepted starts with a source connected to ground, and no step of a rehearsal connects one.
 - A step moves no switch but its own, and a stuck breaker never leaves the position that it's stuck in.
+- A permit comes into force exactly when it's issued under a name that isn't in force, with all its parts ready. It stays in force until that name is canceled, and no longer.
+- For all that time, everything that it covers stays isolated, and grounded unless its only rule for work is to isolate it. No switch that it covers moves.
 - A part is judged live exactly when a closed path reaches it from a source, and isolated exactly when none would with every breaker closed.
 - A part that isn't live is judged grounded exactly when a closed path with no breaker, transformer or customer on it reaches it from a grounding switch. A transformer, a customer or a closed breaker needs such a path to each of its wires. A rule for work goes by the same test.
 - The label for each judgment says the same, and green is the color of "isolated and grounded" alone. No two judgments share a color, or the stroke for a straight wire.
 - Each step lists exactly the customers who were live before it and aren't after it. Its mark is `✗` if it has a problem, or else `!` if it lists anyone.
-- The verdict is "The plan passes" exactly when all the instructor's rules are kept, every step moves its switch, no isolating switch is found to be moved under load, and every switch ends in its normal position. Work on a switch counts each of its sides.
+- The verdict is "The plan passes" exactly when all the instructor's rules are kept, every `open` and `close` moves its switch, no isolating switch is found to be moved under load, every `issue` and `cancel` takes effect, no permit is left in force, and every switch ends in its normal position. Work on a switch counts each of its sides, with or without a permit.
 - A switch is judged bypassed exactly when buses and other closed switches alone join its sides.
 - The stages are always those of the current plan and stuck breakers, after any move, undo or load. Marking a breaker changes its mark alone, and a move or a load changes none.
 - A step that's moved changes places with the next step that way, or with `return`. No line of the plan is lost, and no other line moves.
@@ -106,8 +125,9 @@ For any circuit, plan and stuck breakers:
 | Which marks in a drawing touch. The circuit is proved to have just the parts and links that were found there | wiring.tests reads random drawings in a second way, and yards.tests draws random substations and reads them back |
 | Reading kinds, normal positions, rules and steps from their text | drills.tests writes random exercises, and compares each stage with a slow rehearsal that lists every path. statement.tests tries every line ending |
 | Whether an isolating switch carries current. The proof of the verdict takes this answer on trust | current.tests and drills.tests try every path, move the taps along each busbar, and check that a switch which changes anyone's supply is under load |
-| The words for each problem, the step that a broken rule is blamed on, and each path but a stopped step's. That includes the path to a ground that doesn't count, and the part that's named on it | drills.tests, which also asks for work on every part of random substations |
-| That the screen puts the verdict, marks, labels, colors and paths where they belong, and what the keys do | screen.tests checks each screen of random exercises, and view.tests presses the keys and reads the verdict in narrow windows |
+| The words for each problem, the step that a broken rule is blamed on, and each path but one from a source to ground. That includes the path to a ground that doesn't count, and the part that's named on it | drills.tests, which also asks for work on every part of random substations |
+| Which permit, part and reason a stopped step names, and the number and order of a permit's refusals | permits.tests, and drills.tests on random plans with permits |
+| That the screen puts the verdict, marks, permits, labels, colors and paths where they belong, and what the keys do | screen.tests checks each screen of random exercises, and view.tests presses the keys and reads the verdict in narrow windows |
 | Saving, loading and undo | app.tests compares them with a plain list and retries failed saves, and plan_file.tests fails the disk and races several saves |
 
 The proofs don't show that the program never panics or hangs. They share three short definitions with the code, `End.is_at`, `Circuit.kind` and `Positions.at`, which the slow rehearsal doesn't use.
@@ -117,5 +137,5 @@ The proofs don't show that the program never panics or hangs. They share three s
 |-|-|
 | statement, mistake, drawing, model, rule_reader, plan, plan_file | Read models and plans, and save plans |
 | circuit, paths, survey, supply, current | Work out what's joined to what |
-| switching, rules, finding, rehearsal | Carry out the steps, and judge them |
+| switching, rules, permits, finding, rehearsal | Carry out the steps, and judge them |
 | main, app, keys, view, dialogs, diagram_panel, diagram, viewport | The interface |
