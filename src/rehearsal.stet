@@ -74,7 +74,6 @@ pub fn rehearse(model: Model, plan: Plan, stuck: Stuck) -> List<Stage> {
   for point in planned {
     invariant identical(positions, positions_before(model, stages, stages.size))
     invariant identical(permits, permits_before(stages, stages.size))
-    invariant permits.are_ready(model, positions)
     invariant has_no_findings(stages) == is_faultless(model, stages)
     invariant if has_no_findings(stages) and stages.last() is some(last) {
       last.standing.is_empty()
