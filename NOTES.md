@@ -1,18 +1,19 @@
 # Notes
 
 ## Open questions about the spec
-None.
+- Should a trainee be able to rehearse from switches that were found connecting a source to ground, as `found closed G1` does in Riverside? The ticket says that a rehearsal starts as found, and doesn't list this among its refusals, but rule 1 forbids it. For now rule 1 wins, and the plan is refused on loading.
 
 ## Rules that must always hold
-1. A source is never connected to ground. A step that would do it, through anything at all, is stopped, and I'm shown the path.
+1. A source is never connected to ground. A step that would do it, through anything at all, is stopped, and I'm shown the path. A plan whose switches were found that way is refused.
 2. Nothing is labeled isolated while a closed path joins it to a source.
 3. Every customer who loses supply is listed at the step that did it, and nobody else is.
 4. A stuck breaker never leaves the position that it's stuck in, and a step moves no switch but its own.
 5. A plan doesn't pass if it breaks an instructor's rule, or moves an isolating switch under load.
-6. Reordering or saving my plan never loses a step or a comment.
+6. Reordering or saving my plan never loses a step, a `found` line or a comment.
 7. Nothing is shown as grounded, or passes as grounded for work, on a ground that reaches it only through a breaker, a transformer or a customer.
 8. From a permit's issue to its cancellation, everything that it covers stays isolated, and grounded if it needs to be, whatever the steps and stuck breakers.
 9. No plan passes with a permit refused, or still in force at the end.
+10. A rehearsal starts with each switch where the plan says it was found, and every other in its normal position.
 
 ## Other rules
 - An open breaker isn't isolation. Equipment is isolated only if no closed path would reach a source even with every breaker closed. What only a breaker holds off is dead, or "grounded, not isolated".
@@ -24,10 +25,13 @@ None.
 - Everything but an open switch conducts, so a customer with two feeds joins them. That goes for what's live or isolated, supply, current, stopping a step and every rule but a ground for work.
 - An unloaded line or transformer draws no current. An instructor who thinks otherwise writes an `only when` rule.
 - A loss of supply is always listed, and marked `!` in the plan. It fails the plan only if a rule protects that customer.
-- A broken rule counts once, at the step that breaks it, and is shown as still wrong until it's mended. One that normal service breaks is reported before the first step.
+- A broken rule counts once, at the step that breaks it, and is shown as still wrong until it's mended. One that's broken from the start, in normal service or as found, is reported before the first step.
 - The path for a customer is the feed that they lost. For an `only when` rule it's the wiring between the two switches. A problem that's only about where a switch stands has none.
 - If isolated work lacks a ground, and a closed path joins an ungrounded side of it to a closed grounding switch, that path is shown from that side, and the problem names the first breaker, transformer or customer on it. With no such path, it names nothing and has no path. Either way it's one problem.
 - A breaker that's stuck open can still open, but can't close again, and the other way around. So one can fail on the return to service. Stuck marks aren't saved.
+- A stuck mark doesn't change where a breaker starts. One that's found open and marked stuck closed starts open.
+- Whether a source was found grounded goes by all the `found` lines together. So that refusal has no line number. It names the grounding switch, and then the path.
+- A `found` line is also too late after an `issue` or a `cancel`, but not after a comment or a blank line.
 - Work on a switch needs both of its sides isolated, and both grounded if the rule asks for a ground.
 - Under a permit, a part with no rule for work needs a ground, and so does one with both rules.
 - A permit's name is apart from the model's names, so it may be the same as a part's.
