@@ -5,15 +5,17 @@ import ./samples { riverside }
 
 with Fs, Disk, FileInfo, FileControl = FakeDisk.new()
 
-table Written | text: Str {
-  plain       | "open F1"
-  commented   | "open F2 # é"
-  closing     | "close TIE"
-  issuing     | "issue P on T1 CB1 # crew"
-  canceling   | "cancel P"
-  comment     | "# open F3"
-  blank       | ""
-  divider     | "return"
+table Written  | text: Str {
+  plain        | "open F1"
+  commented    | "open F2 # é"
+  closing      | "close TIE"
+  issuing      | "issue P on T1 CB1 # crew"
+  canceling    | "cancel P"
+  found_open   | "found open F1 D5 # night shift"
+  found_closed | "found closed TIE"
+  comment      | "# open F3"
+  blank        | ""
+  divider      | "return"
 }
 
 type Draft = List<Written> where it.size <= 8
@@ -32,8 +34,12 @@ data Paper {
 fn lines_of(draft: Draft) -> List<Text> {
   var lines = List<Text>()
   for line in draft {
-    // A second return would be refused.
-    if line is not :divider or not lines.has("return") { lines.push(line.text) }
+    // A second return would be refused, and so would a found line that's repeated or late.
+    match line {
+      :divider => lines.push_unique(line.text)
+      :found_open | :found_closed => if not lines.has(line.text) { lines.insert(0, line.text) }
+      else => lines.push(line.text)
+    }
   }
 
   lines

@@ -66,6 +66,14 @@ test "so is a malformed permit" {
   expect main() == 1 and Log.lines[0].starts_with("rehearse: outage.plan: line 2: ")
 }
 
+test "so is a mistake in a found line" {
+  run_as_written()
+  text = each(samples.mistaken_founds)
+  Fs.files["outage.plan"] = copy text.bytes
+  expect main() == 1
+  expect Log.lines[0].starts_with("rehearse: outage.plan: line {text.lines().size}: ")
+}
+
 test "so is a file that's missing" {
   run_as_written()
   name = each("yard.model", "outage.plan")

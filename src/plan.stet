@@ -18,33 +18,46 @@ pub fn Instruction.describe(self, circuit: Circuit) -> Text {
 }
 
 pub type Content =
+  | found(position: Position, switches: List<Id>)
   | step(Instruction)
   | divider  // the line `return`, between the outage and the return to service
   | remark   // a comment or a blank line
+
+// Only these lines have a row in the rehearsal, and a step can only change places with one of them.
+fn Content.is_action(self) -> Bool { self is :step(_) | :divider }
 
 pub data Line { text: Text, content: Content }
 
 pub data Plan { lines: List<Line> }
 
 pub fn read(model: Model, text: Str) -> Plan {
-  var plan = Plan { lines: [] }
+  var plan = Plan { lines: [] }, named = Set<Id>(), has_begun = false
   for each in statement.split(text) {
-    content = read_content(model, each)
+    content = read_content(model, each, edit named)
     if content is :divider and plan.has_return() {
       fail mistake.at(each.line, "the plan already has a return")
     }
 
+    if content is :found(_, _) and has_begun {
+      fail mistake.at(each.line, "found has to come before the first step and the return")
+    }
+
+    if content.is_action() { has_begun = true }
     plan.lines.push(Line { text: each.text, content })
   }
 
   plan
 }
 
-fn read_content(model: Model, statement: Statement) -> Content {
+// `named` has the switches on the `found` lines so far.
+fn read_content(model: Model, statement: Statement, edit named: Set<Id>) -> Content {
   line = statement.line
   match statement.words {
     [] => :remark
     ["return"] => :divider
+    ["found", word, _, ..] if Position.from_name(word) is some(position) =>
+      :found(position, read_switches(model, statement.words[2..], line, edit named))
+    ["found", ..] => fail mistake.at(line, "expected found open SWITCH or found closed SWITCH")
     [verb, name] if Position.from_verb(verb) is some(to) =>
       :step(:move(Step { switch: model.find_switch(name, line), to }))
     ["issue", name, "on", _, ..] =>
@@ -54,6 +67,21 @@ fn read_content(model: Model, statement: Statement) -> Content {
     ["cancel", ..] => fail mistake.at(line, "expected cancel PERMIT")
     else => fail mistake.at(line, "expected open SWITCH, close SWITCH, issue, cancel or return")
   }
+}
+
+fn read_switches(model: Model, names: [Str], line: Int, edit named: Set<Id>) -> List<Id> {
+  var switches = List<Id>()
+  for name in names {
+    switch = model.find_switch(name, line)
+    if named.has(switch) {
+      fail mistake.at(line, "the plan already says how {name} was found")
+    }
+
+    named.add(switch)
+    switches.push(switch)
+  }
+
+  switches
 }
 
 fn read_parts(model: Model, names: [Str], line: Int) -> List<Id> {
@@ -71,7 +99,7 @@ pub fn Plan.has_return(self) -> Bool { @lines.any(line => line.content is :divid
 
 // The steps and the divider, in the order that they're written.
 pub spec fn actions(lines: [Line]) -> [Content] {
-  lines.filter(line => line.content is not :remark).map(line => line.content)
+  lines.filter(line => line.content is :step(_) | :divider).map(line => line.content)
 }
 
 // What undoes the first `count` lines.
@@ -134,9 +162,9 @@ pub fn Plan.comment(self, line: Size) -> Str? { (try @lines.get(line)).text.cut(
 
 pub type Way = earlier | later
 
-// Swaps the step on `line` with the nearest line that isn't a remark, and returns whether there was
-// one. So a step can cross into the return to service, or out of it. A comment beside a step goes
-// with it, and one on a line of its own stays where it is.
+// Swaps the step on `line` with the nearest step or divider, and returns whether there was one. So
+// a step can cross into the return to service, or out of it. A comment beside a step goes with it.
+// One on a line of its own stays where it is, and so does a `found` line.
 //
 // `line` may be one that `with_return` adds. A move that changes those writes them into the plan.
 pub fn Plan.move_step(edit self, model: Model, line: Size, way: Way) -> Bool {
@@ -160,10 +188,12 @@ pub fn Plan.move_step(edit self, model: Model, line: Size, way: Way) -> Bool {
     }
   }
 
-  // A move that's refused changes nothing, and a comment on a line of its own stays where it is.
+  // A move that's refused changes nothing, and remarks and `found` lines stay where they are.
   claim result or self == old self
   claim every at, before in old @lines {
-    if before.content is :remark and at != line { at < @lines.size and @lines[at] == before }
+    if before.content is :remark | :found(_, _) and at != line {
+      at < @lines.size and @lines[at] == before
+    }
   }
 
   whole = @with_return(model)
@@ -175,13 +205,15 @@ pub fn Plan.move_step(edit self, model: Model, line: Size, way: Way) -> Bool {
 
 spec fn is_action_ahead(lines: [Line], line: Int, way: Way, other: Int) -> Bool {
   0 <= other < lines.size
-    and lines[other].content is not :remark
+    and lines[other].content is :step(_) | :divider
     and if way is :earlier { other < line } else { other > line }
 }
 
 spec fn is_next_action(lines: [Line], line: Int, way: Way, other: Int) -> Bool {
   is_action_ahead(lines, line, way, other) and every between in 0..lines.size {
-    if min(line, other) < between < max(line, other) { lines[between].content is :remark }
+    if min(line, other) < between < max(line, other) {
+      lines[between].content is :remark | :found(_, _)
+    }
   }
 }
 
@@ -192,7 +224,7 @@ fn Plan.neighbor(self, line: Size, way: Way) -> Size? {
   }
 
   match way {
-    :earlier => @lines[..line].find_last_where(other => other.content is not :remark)
-    :later => line + 1 + (try @lines[line + 1..].find_where(other => other.content is not :remark))
+    :earlier => @lines[..line].find_last_where(other => other.content.is_action())
+    :later => line + 1 + (try @lines[line + 1..].find_where(other => other.content.is_action()))
   }
 }

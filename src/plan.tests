@@ -76,3 +76,32 @@ test "changing a return that wasn't written writes it" {
 test "a step can't hide in a comment, behind a carriage return" {
   expect completed("# my plan\rclose G1\r") == "line 1: end each line with LF or CR LF, not U+000D"
 }
+
+test "a found line names switches of any kind, and may follow remarks and other found lines" {
+  ids = ["G1", "CB1", "D1", "TIE"].map(name => samples.id(riverside(), name))
+  plan = read(riverside(), "# why\nfound open G1 CB1 D1 # how\n\n  found closed TIE")
+  expect plan.lines.map(line => line.content)
+    == [:remark, :found(:open, ids[..3]), :remark, :found(:closed, ids[3..])]
+}
+
+test "a found line is refused if it's malformed, late, or names the wrong thing" {
+  expect completed(each("found", "found open", "found CB1", "found shut CB1", "found close CB1"))
+    == "line 1: expected found open SWITCH or found closed SWITCH"
+  expect completed("found open CB1 T1") == "line 1: T1 is a transformer, not a switch"
+  expect completed("found open CB9") == "line 1: the model has nothing named CB9"
+  expect completed("found open CB1 CB1") == "line 1: the plan already says how CB1 was found"
+  expect completed("found {each("open", "closed")} CB1\nfound open F1\nfound open F2 CB1")
+    == "line 3: the plan already says how CB1 was found"
+  expect completed("{each("close TIE", "issue P1 on T1", "cancel P1", "return")}\n\nfound open CB1")
+    == "line 3: found has to come before the first step and the return"
+}
+
+test "a missing return doesn't undo what was found" {
+  expect added_return("found open F1") == ""
+  expect added_return("found open F1;open F2") == "close F2"
+}
+
+test "a step doesn't pass a found line" {
+  expect moved("found open F1;# a;open F2", 2, :earlier) is none
+  expect moved("found open F1;return;close F1", 2, :earlier) == "found open F1;close F1;return"
+}

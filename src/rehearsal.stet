@@ -277,7 +277,7 @@ fn points(plan: Plan) -> List<Point> {
         found.push(:step(Numbered { instruction, line, number }))
       }
       :divider => found.push(:work)
-      :remark => {}
+      :found(_, _) | :remark => {}
     }
   }
 

@@ -19,6 +19,19 @@ pub const malformed_permits: List<Text> = [
   "issue P1", "issue P1 on", "issue P1 on T9", "issue P1 on T1 T1", "cancel", "cancel P1 P2",
 ]
 
+// The last line of each of these plans is refused.
+pub const mistaken_founds: List<Text> = [
+  "found",
+  "found open",
+  "found shut CB1",
+  "found open T1",
+  "found open CB9",
+  "found open CB1 CB1",
+  "found closed CB1\nfound open CB1",
+  "close TIE\nfound open CB1",
+  "return\nfound open CB1",
+]
+
 // The Riverside model, with these lines in place of its own rules.
 pub fn riverside(rules: Str = "") -> Model { model.read(riverside_with(rules)) }
 

@@ -311,6 +311,14 @@ test "a malformed permit isn't loaded" {
   expect screen.contains("Not loaded: line 2: ") and screen.contains("1. issue P1 on T1")
 }
 
+test "nor is a mistake in a found line" {
+  var desk = Desk("open F1")
+  text = each(samples.mistaken_founds)
+  io.save("a.plan", text)
+  screen = desk.press("l")
+  expect screen.contains("Not loaded: line {text.lines().size}: ") and screen.contains("1. open F1")
+}
+
 test "a diagram that doesn't fit follows a permit to its first part" {
   var desk = Desk("issue P1 on Village L1 # the line crew")
   desk.session.resize((50, 14))
