@@ -74,6 +74,14 @@ test "so is a mistake in a found line" {
   expect Log.lines[0].starts_with("rehearse: outage.plan: line {text.lines().size}: ")
 }
 
+test "so is a source that's found grounded" {
+  run_as_written()
+  Fs.files["outage.plan"] = copy "found closed G1".bytes
+  expect main() == 1
+  expect Log.lines
+    == ["rehearse: outage.plan: as found, G1 grounds a source: North → L1 → D1 → CB1 → G1"]
+}
+
 test "so is a file that's missing" {
   run_as_written()
   name = each("yard.model", "outage.plan")

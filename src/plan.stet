@@ -1,6 +1,6 @@
 // A trainee's written plan. It keeps every line as it was written, so that it can be saved again.
-import ./circuit { Circuit, Id, Position }
-import ./mistake
+import ./circuit { Circuit, Id, Position, Positions }
+import ./mistake { Mistake }
 import ./model { Model }
 import ./permits { Permit }
 import ./statement { Statement }
@@ -44,6 +44,15 @@ pub fn read(model: Model, text: Str) -> Plan {
 
     if content.is_action() { has_begun = true }
     plan.lines.push(Line { text: each.text, content })
+  }
+
+  // Every stage is kept clear of such a fault, and the first has no step that could be stopped.
+  if switching.fault(model.circuit, plan.as_found(model)) is some(path) {
+    ground = model.circuit.name(path[path.size - 1])
+    fail Mistake {
+      line: none,
+      message: "as found, {ground} grounds a source: {model.circuit.route(path)}",
+    }
   }
 
   plan
@@ -96,6 +105,17 @@ fn read_parts(model: Model, names: [Str], line: Int) -> List<Id> {
 }
 
 pub fn Plan.has_return(self) -> Bool { @lines.any(line => line.content is :divider) }
+
+// Where the switches stand before the first step.
+pub fn Plan.as_found(self, model: Model) -> Positions {
+  var positions = model.normal
+  for line in @lines {
+    :found(position, switches) = line.content else continue
+    for switch in switches { positions.set(switch, position) }
+  }
+
+  positions
+}
 
 // The steps and the divider, in the order that they're written.
 pub spec fn actions(lines: [Line]) -> [Content] {

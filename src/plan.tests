@@ -105,3 +105,14 @@ test "a step doesn't pass a found line" {
   expect moved("found open F1;# a;open F2", 2, :earlier) is none
   expect moved("found open F1;return;close F1", 2, :earlier) == "found open F1;close F1;return"
 }
+
+test "switches that are found grounding a source are refused, with the path" {
+  expect completed("found closed G1") == "as found, G1 grounds a source: North → L1 → D1 → CB1 → G1"
+  expect completed("found closed G2\nfound open CB1\nfound closed TIE")
+    .starts_with("as found, G2 grounds a source: South → ")
+}
+
+test "that goes by all the found lines together, whatever their order" {
+  text = each("found closed G1\nfound open D1", "found open D1\nfound closed G1")
+  expect completed(text) == "{text}\nreturn"
+}

@@ -69,7 +69,7 @@ pub fn rehearse(model: Model, plan: Plan, stuck: Stuck) -> List<Stage> {
     }
   }
 
-  var stages = List<Stage>(), positions = model.normal, permits = Permits {}
+  var stages = List<Stage>(), positions = plan.as_found(model), permits = Permits {}
   planned = points(plan.with_return(model))
   for point in planned {
     invariant identical(positions, positions_before(model, stages, stages.size))

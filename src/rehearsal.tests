@@ -1,5 +1,5 @@
 import ./circuit { Position }
-import ./samples { id, report, riverside }
+import ./samples { id, report, riverside, t1_back, t1_found }
 
 test "the sample plan passes, and so does its return" {
   expect report(riverside(), samples.outage_text) == ""
@@ -46,4 +46,35 @@ test "a stuck tie leaves the next step to cut customers off" {
 test "a return to service has to put every switch back" {
   expect report(riverside(), "close TIE; open CB2; return")
     == "finish: Not back to normal: CB2, TIE."
+}
+
+test "a rehearsal starts as found, even with a breaker that's stuck the other way" {
+  station = model.read(samples.riverside_text)
+  steps = "{t1_found};{t1_back}"
+  stuck = Map.of_pairs([(id(station, "CB1"), Position.closed)])
+  stages = rehearse(station, plan.read(station, steps.replace(";", "\n")), stuck)
+  expect stages[0].positions == samples.switched(station, "TIE G1 G2 CB1 CB2 D1 D2")
+  expect report(station, steps, stuck) == ""
+}
+
+test "nothing moves at the start, but the rules that are broken there count once" {
+  station = model.read(samples.riverside_text)
+  expect report(station, "found open D1") == """
+    start: Hospital has to stay supplied.
+    start: School has to stay supplied.
+    work: T1 isn't isolated for the work. South L2 D3 CB3 T2 CB4 D4 BusB D6 TIE D5 BusA D2 CB2 T1
+    finish: Not back to normal: D1.
+    """
+
+  rules = "rule isolate before grounding\nrule never connect BusA to BusB"
+  expect report(riverside(rules), "found closed G1 TIE; found open CB1 CB2") == """
+    start: BusA must never be connected to BusB. BusA D5 TIE D6 BusB
+    start: G1 grounds equipment that isn't isolated. North L1 D1 CB1 G1
+    finish: Not back to normal: CB1, CB2, G1, TIE.
+    """
+}
+
+test "a ground that was found closed stops a step" {
+  expect report(riverside(), "{t1_found}; return; close D1; close CB1")
+    .starts_with("2: STOPPED: this would connect a source to ground. North L1 D1 CB1 G1\n")
 }

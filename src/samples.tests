@@ -15,6 +15,10 @@ const hilltop_text: Str = embed "../examples/hilltop.model"
 // The steps that isolate and ground T1.
 pub const t1_out = "close TIE; open CB2; open CB1; open D2; open D1; close G1; close G2"
 
+// How those steps leave the switches, and the return from there.
+pub const t1_found = "found closed TIE G1 G2;found open CB1 CB2 D1 D2"
+pub const t1_back = "return;open G2;open G1;close D1;close D2;close CB1;close CB2;open TIE"
+
 pub const malformed_permits: List<Text> = [
   "issue P1", "issue P1 on", "issue P1 on T9", "issue P1 on T1 T1", "cancel", "cancel P1 P2",
 ]

@@ -319,6 +319,14 @@ test "nor is a mistake in a found line" {
   expect screen.contains("Not loaded: line {text.lines().size}: ") and screen.contains("1. open F1")
 }
 
+test "nor is a source that's found grounded" {
+  var desk = Desk("open F1")
+  io.save("a.plan", "found closed G1")
+  screen = desk.press("l")
+  expect screen.contains("Not loaded: as found, G1 grounds a source: North → L1 → D1 → CB1 → G1.")
+  expect screen.contains("1. open F1") and screen.contains("▽ G1")
+}
+
 test "a diagram that doesn't fit follows a permit to its first part" {
   var desk = Desk("issue P1 on Village L1 # the line crew")
   desk.session.resize((50, 14))
