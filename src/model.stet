@@ -77,6 +77,12 @@ pub fn Model.find_switch(self, name: Str, line: Int) -> Id {
   id
 }
 
+// Returns the switches that aren't in their normal positions, in the order that they're drawn.
+pub fn Model.off_normal(self, positions: Positions) -> List<Id> {
+  either = positions.open.union(@normal.open).keys().sorted()
+  either.filter(id => positions.at(id) != @normal.at(id))
+}
+
 fn declared_kind(statement: Statement) -> Kind? {
   kind = try Kind.from_name(try statement.words.first())
   if kind is :wire { none } else { kind }

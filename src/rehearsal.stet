@@ -376,7 +376,6 @@ fn judge_load(circuit: Circuit, after: Positions, step: Step) -> List<Finding> {
 fn judge_finish(model: Model, positions: Positions) -> List<Finding> {
   claim result.is_empty() == every id: Id { positions.at(id) == model.normal.at(id) }
 
-  either = positions.open.union(model.normal.open).keys().sorted()
-  misplaced = either.filter(id => positions.at(id) != model.normal.at(id))
+  misplaced = model.off_normal(positions)
   if misplaced.is_empty() { [] } else { [Finding { problem: :not_normal(misplaced) }] }
 }

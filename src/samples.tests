@@ -10,6 +10,7 @@ pub const outage_text: Str = embed "../examples/t1-outage.plan"
 pub const transfer_text: Str = embed "../examples/main-bus.plan"
 pub const mistakes_text: Str = embed "../examples/t1-mistakes.plan"
 pub const two_crews_text: Str = embed "../examples/t1-two-crews.plan"
+pub const as_found_text: Str = embed "../examples/t1-as-found.plan"
 const hilltop_text: Str = embed "../examples/hilltop.model"
 
 // The steps that isolate and ground T1.

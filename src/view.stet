@@ -8,7 +8,8 @@ import ./diagram_panel
 import ./dialogs
 import ./finding { Problem }
 import ./keys
-import ./rehearsal { Point, Stage }
+import ./model { Model }
+import ./rehearsal { Stage }
 import ./survey { Condition }
 
 const alarm = Style { color: :red, bold: true }
@@ -82,7 +83,7 @@ fn plan_panel(edit app: App) {
   ui.panel(if app.is_saved() { "Plan" } else { "Plan (w to save)" }, width: :percent(32), () => {
     stages = app.stages.value
     chosen = ui.list("plan", stages.size, app.selected, index => {
-      title = Run { text: title_of(app.model.circuit, stages[index].point) }
+      title = Run { text: title_of(app.model.value, stages[index]) }
       ui.styled_text([verdict(stages[index]), title], wraps: false)
     })
 
@@ -99,17 +100,17 @@ fn verdict(stage: Stage) -> Run {
   Run { text: "✓ ", style: success }
 }
 
-fn title_of(circuit: Circuit, point: Point) -> Text {
-  match point {
-    :start => "Normal service"
-    :step(numbered) => "{numbered.number}. {numbered.instruction.describe(circuit)}"
+fn title_of(model: Model, stage: Stage) -> Text {
+  match stage.point {
+    :start => if stage.positions == model.normal { "Normal service" } else { "As found" }
+    :step(numbered) => "{numbered.number}. {numbered.instruction.describe(model.circuit)}"
     :work => "Work, then return"
     :finish => "Back in service"
   }
 }
 
 fn stage_panel(app: App, conditions: [Condition]) {
-  ui.panel(title_of(app.model.circuit, app.stage().point), width: :fill, () => {
+  ui.panel(title_of(app.model.value, app.stage()), width: :fill, () => {
     ui.scroll("stage {app.selected}", () => stage_details(app, conditions))
   })
 }
@@ -119,6 +120,10 @@ fn stage_details(app: App, conditions: [Condition]) {
   stage = app.stage()
   names_line(circuit, "Loses supply", stage.supply.lost, warning)
   problem_lines(circuit, stage, app.traced)
+  if stage.point is :start {
+    names_line(circuit, "Found off normal", app.model.value.off_normal(stage.positions), Style {})
+  }
+
   for permit in stage.permits.in_force {
     names_line(circuit, "Permit {permit.name}", permit.parts, Style { bold: true })
   }
