@@ -24,6 +24,7 @@ pub type Drill {
   interlocks: List<(Move, Move)> = [],  // a step, and how another switch has to stand for it
   worksites: Map<Size, Bool> = Map(),   // with whether it needs a ground
   needs_permits: Bool = false,
+  found: List<Move> = [],
   outage: List<Entry> = [],
   written_return: List<Entry>? = none,
   stuck_open: Map<Size, Bool> = Map(),  // false for a breaker that's stuck closed
@@ -34,6 +35,7 @@ pub data Expected {
   title: Text,
   open: Set<Size>,
   jobs: List<Job> = [],  // whose permits are in force
+  found_off_normal: List<Size> = [],
   lost: List<Size> = [],
   restored: List<Size> = [],
   still_off: List<Size> = [],
@@ -99,6 +101,23 @@ pub fn Drill.with_permits(seed: u64) -> Drill {
   }
 
   drill
+}
+
+// Either of those exercises, with more rules and some switches found at random, but no source
+// grounded.
+pub fn Drill.as_found(seed: u64) -> Drill {
+  var rng = random.new(~seed)
+  var drill = if rng.chance(0.5) { Drill(seed) } else { Drill.with_permits(seed) }
+  drill.isolates_first = true
+  for _ in 0..2 { drill.add_rule(edit rng) }
+  drill.find_switches(edit rng)
+  while not drill.faults(drill.open_at_first()).is_empty() { drill.find_switches(edit rng) }
+  drill
+}
+
+fn Drill.find_switches(edit self, edit rng: Rng) {
+  switches = rng.sample(@yard.all([:breaker, :isolator, :ground]), rng.between(1, 6))
+  @found = switches.map(switch => Move { switch, opens: rng.chance(0.5) })
 }
 
 fn switched_out(edit rng: Rng) -> Drill {
@@ -188,7 +207,12 @@ pub fn Drill.model_text(self) -> Text {
 }
 
 pub fn Drill.plan_text(self) -> Text {
-  outage = @outage.map(step => step.words()).join("\n")
+  var lines = List<Text>()
+  for alike in @found.chunks_by(each => each.opens) {
+    lines.push("found {alike[0].state()} {names(alike.map(each => each.switch), " ")}")
+  }
+
+  outage = (lines + @outage.map(step => step.words())).join("\n")
   steps = @written_return else return outage
   "{outage}\n\n# Now back again.\nreturn\n{steps.map(step => step.words()).join("\n")}"
 }
@@ -213,8 +237,23 @@ fn Drill.return_steps(self) -> List<Entry> {
   undone
 }
 
+fn Drill.open_at_first(self) -> Set<Size> {
+  Set.of(@yard.parts().filter(part => {
+    @found.first_where(each => each.switch == part)?.opens else @yard.normally_open.has(part)
+  }))
+}
+
+fn Drill.first_stage(self) -> Expected {
+  off_normal = @found.filter(each => each.opens != @yard.normally_open.has(each.switch))
+  Expected {
+    title: if off_normal.is_empty() { "Normal service" } else { "As found" },
+    open: @open_at_first(),
+    found_off_normal: off_normal.map(each => each.switch).sorted(),
+  }
+}
+
 pub fn Drill.rehearse(self) -> List<Expected> {
-  var stage = Expected { title: "Normal service", open: @yard.normally_open }
+  var stage = @first_stage()
   var stages: List<Expected> = [stage]
   for at, entry in @outage {
     stage = @follow(entry, stage, at + 1)
@@ -223,7 +262,7 @@ pub fn Drill.rehearse(self) -> List<Expected> {
 
   permitted = stages.flat_map(earlier => earlier.jobs.flat_map(job => job.parts))
   problems = @work_problems(stage.open, permitted)
-  stages.push(Expected { ..stage, title: "Work, then return", problems })
+  stages.push(Expected { title: "Work, then return", open: stage.open, jobs: stage.jobs, problems })
   for at, entry in @return_steps() {
     stage = @follow(entry, stage, @outage.size + at + 1)
     stages.push(stage)
@@ -273,7 +312,7 @@ fn Drill.attempt(self, step: Move, edit open: Set<Size>, jobs: [Job]) -> Problem
   }
 
   switch = name(step.switch)
-  faults = @feeds(@yard.all([:ground]), step.applied_to(open))
+  faults = @faults(step.applied_to(open))
   if open.has(step.switch) == step.opens {
     problems["{switch} is already {step.state()}."] = []
   } else if @stuck_open.get(step.switch) == open.has(step.switch) {
@@ -327,6 +366,8 @@ fn Drill.cut_grounds(self, part: Size, open: Set<Size>, after: Set<Size>) -> Lis
 fn Drill.feeds(self, ends: [Size], open: Set<Size>) -> List<List<Size>> {
   @yard.paths(@yard.all([:source]), ends, open)
 }
+
+fn Drill.faults(self, open: Set<Size>) -> List<List<Size>> { @feeds(@yard.all([:ground]), open) }
 
 // Returns the paths of the current that an isolating switch would have to make or break.
 fn Drill.loads(self, switch: Size, open: Set<Size>) -> List<List<Size>> {
@@ -384,7 +425,7 @@ fn Drill.unready(self, sites: Map<Size, Bool>, open: Set<Size>) -> Problems {
 
 // Fills in what depends on the stage before: who lost supply, and which rules are newly broken.
 fn Drill.add_consequences(self, edit stages: [Expected]) {
-  var before = copy @yard.normally_open, known = List<Text>()
+  var before = @open_at_first(), known = List<Text>()
   for edit stage in stages {
     for customer in @yard.all([:customer]) {
       match (@feeds([customer], before).size > 0, @feeds([customer], stage.open).size > 0) {
@@ -461,6 +502,23 @@ test "any exercise has the stages, problems and paths that it would by hand" (se
 }
 
 test "so has any exercise with permits" (seed: u64) { check_stages(Drill.with_permits(seed)) }
+
+test "so has any exercise that starts as found" (seed: u64) { check_stages(Drill.as_found(seed)) }
+
+test "a plan is refused just when its switches are found grounding a source" (seed: u64) {
+  var drill = Drill(seed), rng = random.new(~seed)
+  drill.find_switches(edit rng)
+  faults = drill.routes(drill.faults(drill.open_at_first()))
+  station = model.read(drill.model_text())
+  _ = plan.read(station, drill.plan_text()) catch e {
+    expect faults.any(
+      route => e.message == "as found, {route.last_bytes(3)} grounds a source: {route}"
+    )
+    return
+  }
+
+  expect faults.is_empty()
+}
 
 fn check_stages(drill: Drill) {
   station = model.read(drill.model_text())
@@ -557,4 +615,17 @@ test "the exercises with permits include each of their problems, and steps that 
 
   overlapping = stages.filter(stage => stage.jobs.size > 1 and stage.title.contains("open"))
   expect overlapping.count(stage => stage.problems.is_empty()) >= 10
+}
+
+test "the exercises that start as found include each rule that can be broken there" {
+  drills = List.filled_by(200, seed => Drill.as_found(u64(seed)))
+  starts = drills.map(drill => drill.rehearse()[0])
+  for title in ["As found", "Normal service"] {
+    expect starts.count(stage => stage.title == title) >= 5
+  }
+
+  problems = starts.flat_map(stage => stage.problems.keys())
+  for kind in ["supplied", "connected", "grounds"] {
+    expect problems.count(words => words.contains(kind)) >= 5
+  }
 }

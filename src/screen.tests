@@ -57,6 +57,7 @@ fn check_verdicts(screen: Screen, stages: [Expected]) {
 }
 
 fn check_details(screen: Screen, drill: Drill, stage: Expected) {
+  expect screen.after("Found off normal").join(";") == names(stage.found_off_normal)
   expect screen.after("Loses supply").join(";") == names(stage.lost)
   expect screen.after("Supply restored").join(";") == names(stage.restored)
   expect screen.after("Still without supply").join(";") == names(stage.still_off)
@@ -119,6 +120,10 @@ test "every screen of an exercise shows what was worked out by hand" (seed: u64)
 
 test "so does every screen of an exercise with permits" (seed: u64) {
   check_screens(Drill.with_permits(seed))
+}
+
+test "so does every screen of an exercise that starts as found" (seed: u64) {
+  check_screens(Drill.as_found(seed))
 }
 
 fn check_screens(drill: Drill) {
