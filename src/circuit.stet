@@ -78,3 +78,17 @@ pub fn Positions.set(edit self, switch: Id, position: Position) {
     :closed => @open.swap_remove(switch)
   }
 }
+
+pub fn Positions.set_all(edit self, switches: [Id], position: Position) {
+  claim every id: Id {
+    @at(id) == if switches.has(id) { position } else { (old self).at(id) }
+  }
+
+  for at, switch in switches {
+    invariant every id: Id {
+      @at(id) == if switches[..at].has(id) { position } else { (old self).at(id) }
+    }
+
+    @set(switch, position)
+  }
+}

@@ -31,8 +31,21 @@ pub data Line { text: Text, content: Content }
 pub data Plan { lines: List<Line> }
 
 pub fn read(model: Model, text: Str) -> Plan {
+  claim if succeeds {
+    not switching.is_faulted(model.circuit, result.as_found(model))
+  }
+
+  claim if succeeds { is_found_one_way(result.lines) }
+
   var plan = Plan { lines: [] }, named = Set<Id>(), has_begun = false
   for each in statement.split(text) {
+    invariant is_found_one_way(plan.lines)
+    invariant every line in plan.lines {
+      if line.content is :found(_, switches) {
+        every switch in switches { named.has(switch) }
+      }
+    }
+
     content = read_content(model, each, edit named)
     if content is :divider and plan.has_return() {
       fail mistake.at(each.line, "the plan already has a return")
@@ -79,6 +92,14 @@ fn read_content(model: Model, statement: Statement, edit named: Set<Id>) -> Cont
 }
 
 fn read_switches(model: Model, names: [Str], line: Int, edit named: Set<Id>) -> List<Id> {
+  claim if succeeds {
+    every switch in result { not (old named).has(switch) }
+  }
+
+  claim if succeeds {
+    every id: Id { named.has(id) == ((old named).has(id) or result.has(id)) }
+  }
+
   var switches = List<Id>()
   for name in names {
     switch = model.find_switch(name, line)
@@ -106,12 +127,42 @@ fn read_parts(model: Model, names: [Str], line: Int) -> List<Id> {
 
 pub fn Plan.has_return(self) -> Bool { @lines.any(line => line.content is :divider) }
 
+spec fn says_found(lines: [Line], id: Id, wanted: Position) -> Bool {
+  any line in lines {
+    line.content is :found(position, switches) and position == wanted and switches.has(id)
+  }
+}
+
+// Whether no switch is said to be found both open and closed.
+spec fn is_found_one_way(lines: [Line]) -> Bool {
+  every id: Id {
+    not (says_found(lines, id, :open) and says_found(lines, id, :closed))
+  }
+}
+
+// Whether each switch is where a line says it was found, and every other in its normal position.
+pub spec fn is_as_found(model: Model, lines: [Line], positions: Positions) -> Bool {
+  every id: Id {
+    if says_found(lines, id, :open) or says_found(lines, id, :closed) {
+      says_found(lines, id, positions.at(id))
+    } else {
+      positions.at(id) == model.normal.at(id)
+    }
+  }
+}
+
 // Where the switches stand before the first step.
 pub fn Plan.as_found(self, model: Model) -> Positions {
+  claim is_as_found(model, @lines, result)
+  claim if every line in @lines { line.content is not :found(_, _) } {
+    identical(result, model.normal)
+  }
+
   var positions = model.normal
-  for line in @lines {
-    :found(position, switches) = line.content else continue
-    for switch in switches { positions.set(switch, position) }
+  for at, line in @lines {
+    invariant is_as_found(model, @lines[..at], positions)
+
+    if line.content is :found(position, switches) { positions.set_all(switches, position) }
   }
 
   positions

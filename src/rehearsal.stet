@@ -5,7 +5,7 @@ import ./finding { Finding }
 import ./model { Model }
 import ./paths { is_path }
 import ./permits { Permits }
-import ./plan { Content, Instruction, Line, Plan, actions }
+import ./plan { Content, Instruction, Line, Plan, actions, is_as_found }
 import ./rules { Breach }
 import ./supply { Supply, lists_losses }
 import ./switching { Outcome, Step, Stuck, is_faulted }
@@ -30,20 +30,25 @@ pub data Stage {
 }
 
 pub fn rehearse(model: Model, plan: Plan, stuck: Stuck) -> List<Stage> {
+  // It starts as found, and nobody has lost supply by then.
   claim result.size > 0
+  claim is_as_found(model, plan.lines, result[0].positions)
+  claim result[0].supply.lost.is_empty()
+
+  spec start = plan.as_found(model)
   claim covers(plan.with_return(model).lines, result.map(stage => stage.point))
-  claim each_follows(model, stuck, result)
+  claim each_follows(model, stuck, start, result)
   claim every at in 0..result.size {
     takes_its_step(
       model,
       stuck,
       permits_before(result, at),
-      positions_before(model, result, at),
+      positions_before(start, result, at),
       result[at],
     )
   }
 
-  claim if not is_faulted(model.circuit, model.normal) {
+  claim if not is_faulted(model.circuit, start) {
     every stage in result { not is_faulted(model.circuit, stage.positions) }
   }
 
@@ -56,11 +61,11 @@ pub fn rehearse(model: Model, plan: Plan, stuck: Stuck) -> List<Stage> {
 
   // No switch is moved while a crew is working on it.
   claim every at in 0..result.size {
-    moves_nothing_covered(positions_before(model, result, at), result[at])
+    moves_nothing_covered(positions_before(start, result, at), result[at])
   }
 
   // The plan passes just when nothing is wrong at any stage.
-  claim has_no_findings(result) == is_faultless(model, result)
+  claim has_no_findings(result) == is_faultless(model, start, result)
 
   // If it passes, every crew got its permit, and none is still at work.
   claim if has_no_findings(result) {
@@ -72,9 +77,13 @@ pub fn rehearse(model: Model, plan: Plan, stuck: Stuck) -> List<Stage> {
   var stages = List<Stage>(), positions = plan.as_found(model), permits = Permits {}
   planned = points(plan.with_return(model))
   for point in planned {
-    invariant identical(positions, positions_before(model, stages, stages.size))
+    invariant if stages.first() is some(first) {
+      identical(first.positions, start) and first.supply.lost.is_empty()
+    }
+
+    invariant identical(positions, positions_before(start, stages, stages.size))
     invariant identical(permits, permits_before(stages, stages.size))
-    invariant has_no_findings(stages) == is_faultless(model, stages)
+    invariant has_no_findings(stages) == is_faultless(model, start, stages)
     invariant if has_no_findings(stages) and stages.last() is some(last) {
       last.standing.is_empty()
     }
@@ -98,13 +107,13 @@ pub spec fn has_no_findings(stages: [Stage]) -> Bool {
   every stage in stages { stage.findings.is_empty() }
 }
 
-spec fn is_faultless(model: Model, stages: [Stage]) -> Bool {
+spec fn is_faultless(model: Model, start: Positions, stages: [Stage]) -> Bool {
   every at in 0..stages.size {
     breaks_no_rule(model, stages[at].positions)
       and is_proper(
         model,
         permits_before(stages, at),
-        positions_before(model, stages, at),
+        positions_before(start, stages, at),
         stages[at].positions,
         stages[at].point,
       )
@@ -175,14 +184,14 @@ spec fn is_numbered(lines: [Line], found: [Point]) -> Bool {
   }
 }
 
-spec fn each_follows(model: Model, stuck: Stuck, stages: [Stage]) -> Bool {
+spec fn each_follows(model: Model, stuck: Stuck, start: Positions, stages: [Stage]) -> Bool {
   every at in 0..stages.size {
-    follows(model.circuit, stuck, positions_before(model, stages, at), stages[at])
+    follows(model.circuit, stuck, positions_before(start, stages, at), stages[at])
   }
 }
 
-spec fn positions_before(model: Model, stages: [Stage], at: Int) -> Positions {
-  if 0 < at <= stages.size { stages[at - 1].positions } else { model.normal }
+spec fn positions_before(start: Positions, stages: [Stage], at: Int) -> Positions {
+  if 0 < at <= stages.size { stages[at - 1].positions } else { start }
 }
 
 spec fn permits_before(stages: [Stage], at: Int) -> Permits {
@@ -294,6 +303,10 @@ fn advance(
   point: Point,
 ) -> Stage {
   claim result.point == point
+  claim if point is :start {
+    identical(result.positions, before) and result.supply.lost.is_empty()
+  }
+
   claim follows(model.circuit, stuck, before, result)
   claim takes_its_step(model, stuck, old permits, before, result)
   claim tracks_permits(model, old permits, result)
