@@ -64,6 +64,16 @@ with_permits = [
     for bay in range(BAYS)
     for line in steps[5 * bay : 5 * bay + 5] + [f"issue P{bay} on L{bay} G{bay}"]
 ]
+all_found_out = [
+    f"found closed {bay_names('E')} {bay_names('G')}",
+    *(f"found open W{bay} A{bay} B{bay}" for bay in range(BAYS)),
+    "return",
+    *(
+        f"{action}{bay}"
+        for bay in range(BAYS)
+        for action in ["open G", "close B", "close A", "close W", "open E"]
+    ),
+]
 write("large.plan", [steps[1], steps[0]] + steps[2:])
 
 keyboard, terminal = pty.openpty()
@@ -84,10 +94,19 @@ try:
     press("n", "REFUSED")
     press("]", "The plan passes")
     press("w", "Saved.")
+    with open("large.plan") as saved:
+        assert saved.read().splitlines() == with_permits
+
+    write("large.plan", all_found_out[:-2] + [all_found_out[-1], all_found_out[-2]])
+    press("l", "1 problem")
+    press("\x1b[H", "Found off normal: G0, W0, A0, B0, E0, G1,")
+    press("n", "Town99")
+    press("]", "The plan passes")
+    press("w", "Saved.")
     os.write(keyboard, b"q")
     assert program.wait(30) == 0
 finally:
     program.kill()
 
 with open("large.plan") as saved:
-    assert saved.read().splitlines() == with_permits
+    assert saved.read().splitlines() == all_found_out
