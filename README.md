@@ -4,7 +4,7 @@ Steps a written switching plan through a model substation, on the whole terminal
     stet build
     tmp/main examples/riverside.model examples/t1-mistakes.plan
 
-That plan is an exercise: press `n` to find a problem, and `[` or `]` to move the step, until the plan passes. examples/t1-outage.plan is a correct one, examples/t1-two-crews.plan has two overlapping permits to work, and examples/main-bus.plan changes buses under load in examples/hilltop.model.
+That plan is an exercise: press `n` to find a problem, and `[` or `]` to move the step, until the plan passes. examples/t1-outage.plan is a correct one, examples/t1-two-crews.plan has two overlapping permits to work, examples/t1-as-found.plan takes over with T1 already out, and examples/main-bus.plan changes buses under load in examples/hilltop.model.
 
 ```
  Riverside 66/11 kV                                               ✗ 10 problems
@@ -46,7 +46,7 @@ space step  n problem  [ earlier  ] later  s stuck  ? keys  q quit
 | `?`, `q` | List the keys, or quit |
 
 ## Writing a plan
-Each line is `open SWITCH`, `close SWITCH`, `issue PERMIT on PART…` or `cancel PERMIT`, and `#` begins a comment. A line that says `return` begins the return to service. Without one, the return is the plan undone from last step to first.
+Each step is a line that says `open SWITCH`, `close SWITCH`, `issue PERMIT on PART…` or `cancel PERMIT`, and `#` begins a comment. A line that says `return` begins the return to service. Without one, the return is the plan undone from last step to first.
 
 A plan passes if it keeps the instructor's rules, and:
 - no step would connect a source to ground,
@@ -55,6 +55,18 @@ A plan passes if it keeps the instructor's rules, and:
 - every `issue` and `cancel` takes effect,
 - no permit is left in force, and
 - every switch ends in its normal position.
+
+### Starting from the switches as found
+A rehearsal starts in normal service, unless the plan says how switches were found:
+
+    found closed TIE G1 G2
+    found open CB1 CB2 D1 D2
+
+Each line names one or more switches, of any kind, and every other switch starts in its normal position. A plan may have several of these lines, in any order, before its first step and its `return`, and they may name a switch only once. They aren't steps, so they have no number or row, `[` doesn't take a step past them, and a return that wasn't written doesn't undo them. "Back in service" still asks for the normal positions, so write the steps that put those switches back.
+
+If any switch was found off normal, the first row is "As found", and its details list those switches. Nothing moves there, so a customer with no supply is "Still without supply". A rule that the positions break is a problem at that row.
+
+A plan whose switches are found connecting a source to ground is refused on loading, with the path.
 
 ### Permits to work
 A permit hands parts over to a crew, from its `issue` to its `cancel`. So a plan can have several jobs, in turn or at once, on either side of `return`.
@@ -104,9 +116,10 @@ The kinds are `source`, `customer`, `line`, `transformer`, `bus`, `breaker`, `is
 
 ## What's proved
 For any circuit, plan and stuck breakers:
-- Each step of a plan gets one stage, in order. A return that wasn't written undoes the steps from last to first. It cancels each permit that no later line does, and issues none.
+- A rehearsal starts with each switch where a `found` line puts it, and every other in its normal position. No plan that's accepted has a switch found both open and closed. Nobody is listed as losing supply at the first row.
+- Each step of a plan gets one stage, in order, and a `found` line gets none. A return that wasn't written undoes just the steps, from last to first. It cancels each permit that no later line does, and issues none.
 - An `open` or a `close` moves its switch, unless that's already in place or stuck, or the step would connect a source to ground through anything at all, move a switch under a permit or leave a part under one unready. The first of those is then the step's first problem, and a step that would ground a source has a real path from one to ground.
-- No model that's accepted starts with a source connected to ground, and no step of a rehearsal connects one.
+- No model or plan that's accepted starts with a source connected to ground, and no step of a rehearsal connects one.
 - A step moves no switch but its own, and a stuck breaker never leaves the position that it's stuck in.
 - A permit comes into force exactly when it's issued under a name that isn't in force, with all its parts ready. It stays in force until that name is canceled, and no longer.
 - For all that time, everything that it covers stays isolated, and grounded unless its only rule for work is to isolate it. No switch that it covers moves.
@@ -123,7 +136,8 @@ For any circuit, plan and stuck breakers:
 | Only tested | How, in src/ |
 |-|-|
 | Which marks in a drawing touch. The circuit is proved to have just the parts and links that were found there | wiring.tests reads random drawings in a second way, and yards.tests draws random substations and reads them back |
-| Reading kinds, normal positions, rules and steps from their text | drills.tests writes random exercises, and compares each stage with a slow rehearsal that lists every path. statement.tests tries every line ending |
+| Reading kinds, normal positions, rules, `found` lines and steps from their text | drills.tests writes random exercises, and compares each stage with a slow rehearsal that lists every path. statement.tests tries every line ending, and plan.tests each kind of mistake |
+| That a plan is refused for grounding a source only if it does, the first row's title, and the list of what was found off normal | drills.tests and screen.tests, with switches found at random |
 | Whether an isolating switch carries current. The proof of the verdict takes this answer on trust | current.tests and drills.tests try every path, move the taps along each busbar, and check that a switch which changes anyone's supply is under load |
 | The words for each problem, the step that a broken rule is blamed on, and each path but one from a source to ground. That includes the path to a ground that doesn't count, and the part that's named on it | drills.tests, which also asks for work on every part of random substations |
 | Which permit, part and reason a stopped step names, and the number and order of a permit's refusals | permits.tests, and drills.tests on random plans with permits |
