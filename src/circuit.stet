@@ -84,11 +84,5 @@ pub fn Positions.set_all(edit self, switches: [Id], position: Position) {
     @at(id) == if switches.has(id) { position } else { (old self).at(id) }
   }
 
-  for at, switch in switches {
-    invariant every id: Id {
-      @at(id) == if switches[..at].has(id) { position } else { (old self).at(id) }
-    }
-
-    @set(switch, position)
-  }
+  for switch in switches { @set(switch, position) }
 }

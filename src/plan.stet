@@ -39,7 +39,6 @@ pub fn read(model: Model, text: Str) -> Plan {
 
   var plan = Plan { lines: [] }, named = Set<Id>(), has_begun = false
   for each in statement.split(text) {
-    invariant is_found_one_way(plan.lines)
     invariant every line in plan.lines {
       if line.content is :found(_, switches) {
         every switch in switches { named.has(switch) }
@@ -159,9 +158,7 @@ pub fn Plan.as_found(self, model: Model) -> Positions {
   }
 
   var positions = model.normal
-  for at, line in @lines {
-    invariant is_as_found(model, @lines[..at], positions)
-
+  for line in @lines {
     if line.content is :found(position, switches) { positions.set_all(switches, position) }
   }
 
