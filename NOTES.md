@@ -30,7 +30,7 @@
 - If isolated work lacks a ground, and a closed path joins an ungrounded side of it to a closed grounding switch, that path is shown from that side, and the problem names the first breaker, transformer or customer on it. With no such path, it names nothing and has no path. Either way it's one problem.
 - A breaker that's stuck open can still open, but can't close again, and the other way around. So one can fail on the return to service. Stuck marks aren't saved.
 - A stuck mark doesn't change where a breaker starts. One that's found open and marked stuck closed starts open.
-- Whether a source was found grounded goes by all the `found` lines together. So that refusal has no line number. It names the grounding switch, and then the path.
+- Whether a source was found grounded goes by all the `found` lines together. So that refusal has no line number. It names the grounding switch before the path, since after `l` the message is cut to the window's width.
 - A `found` line is also too late after an `issue` or a `cancel`, but not after a comment or a blank line.
 - Work on a switch needs both of its sides isolated, and both grounded if the rule asks for a ground.
 - Under a permit, a part with no rule for work needs a ground, and so does one with both rules.

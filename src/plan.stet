@@ -58,7 +58,7 @@ pub fn read(model: Model, text: Str) -> Plan {
     plan.lines.push(Line { text: each.text, content })
   }
 
-  // Every stage is kept clear of such a fault, and the first has no step that could be stopped.
+  // A source is never connected to ground, and here there's no step to stop.
   if switching.fault(model.circuit, plan.as_found(model)) is some(path) {
     ground = model.circuit.name(path[path.size - 1])
     fail Mistake {
