@@ -115,31 +115,45 @@ The kinds are `source`, `customer`, `line`, `transformer`, `bus`, `breaker`, `is
 | `permit before work` | a part has a rule for work, and no permit on it came into force before the return |
 
 ## What's proved
-For any circuit, plan and stuck breakers:
-- A rehearsal starts with each switch where a `found` line puts it, and every other in its normal position. No plan that's accepted has a switch found both open and closed. Nobody is listed as losing supply at the first row.
-- Each step of a plan gets one stage, in order, and a `found` line gets none. A return that wasn't written undoes just the steps, from last to first. It cancels each permit that no later line does, and issues none.
-- An `open` or a `close` moves its switch, unless that's already in place or stuck, or the step would connect a source to ground through anything at all, move a switch under a permit or leave a part under one unready. The first of those is then the step's first problem, and a step that would ground a source has a real path from one to ground.
-- No model or plan that's accepted starts with a source connected to ground, and no step of a rehearsal connects one.
+These hold for any circuit, plan and stuck breakers. Reading them from their files and drawing the screen are only tested, as the table below says.
+
+**Steps**
+- A rehearsal starts with each switch where a `found` line puts it, and every other in its normal position. No plan that's accepted has a switch found both open and closed.
+- Each step gets one row, in order, and a `found` line gets none. A return that wasn't written undoes just the steps, from last to first. It cancels each permit that no later line cancels, and issues none.
+- A source is never connected to ground, at the start or after any step.
+- An `open` or a `close` moves its switch, unless the switch is already in place, it's stuck, the step would connect a source to ground, or a permit stops the step. The first of those four reasons that applies is the step's first problem. A step that's stopped for grounding a source comes with a real path from a source to ground.
 - A step moves no switch but its own, and a stuck breaker never leaves the position that it's stuck in.
-- A permit comes into force exactly when it's issued under a name that isn't in force, with all its parts ready. It stays in force until that name is canceled, and no longer.
-- For all that time, everything that it covers stays isolated, and grounded unless its only rule for work is to isolate it. No switch that it covers moves.
-- A part is judged live exactly when a closed path reaches it from a source, and isolated exactly when none would with every breaker closed.
-- A part that isn't live is judged grounded exactly when a closed path with no breaker, transformer or customer on it reaches it from a grounding switch. A transformer, a customer or a closed breaker needs such a path to each of its wires. A rule for work goes by the same test.
-- The label for each judgment says the same, and green is the color of "isolated and grounded" alone. No two judgments share a color, or the stroke for a straight wire.
-- Each step lists exactly the customers who were live before it and aren't after it. Its mark is `✗` if it has a problem, or else `!` if it lists anyone.
-- The verdict is "The plan passes" exactly when all the instructor's rules are kept, every `open` and `close` moves its switch, no isolating switch is found to be moved under load, every `issue` and `cancel` takes effect, no permit is left in force, and every switch ends in its normal position. Work on a switch counts each of its sides, with or without a permit.
-- A switch is judged bypassed exactly when buses and other closed switches alone join its sides.
-- The stages are always those of the current plan and stuck breakers, after any move, undo or load. Marking a breaker changes its mark alone, and a move or a load changes none.
-- A step that's moved changes places with the next step that way, or with `return`. No line of the plan is lost, and no other line moves.
+
+**Live, isolated and grounded**
+- A part is live exactly when a closed path reaches it from a source. It's isolated exactly when none would, even with every breaker closed.
+- A part that isn't live is grounded exactly when a closed path reaches it from a closed grounding switch, through no breaker, transformer or customer. A transformer, a customer or a closed breaker needs such a path to each of its wires.
+- Each of the five conditions in the legend has the right label, and its own color and stroke for a straight wire. Only "isolated and grounded" is green.
+- Rules for work and permits go by these same meanings. Work on a switch counts each of its sides.
+
+**Permits**
+- A part is ready for a permit when it's isolated and grounded. It needs no ground if its only rule for work is to isolate it.
+- A permit comes into force exactly when all its parts are ready and its name isn't already in force. It stays in force until that name is canceled, and no longer.
+- For all that time, its parts stay ready, and no switch that it covers moves. It stops a step for no other reason.
+
+**Supply and the verdict**
+- Each step lists exactly the customers who were live before it and aren't after it. Nobody is listed as losing supply at the first row.
+- A row is marked `✗` if it lists a problem of its own, or else `!` if anyone loses supply there.
+- The verdict is "The plan passes" exactly when the plan meets all that's listed under "Writing a plan". But whether an isolating switch makes or breaks current is only tested. Just one piece of that is proved: finding out whether buses and other closed switches alone join its two sides, and so bypass it.
+
+**Changing the plan**
+- A step that's moved changes places with the next step in that direction, or with `return`. No line of the plan is lost, and no other line moves.
+- After any move, undo, load or stuck mark, the rows are those of the current plan and stuck breakers.
+- Marking a breaker as stuck changes neither the plan nor another breaker's mark. Moving a step or loading the plan keeps every mark.
 
 ### Where the proofs stop
 | Only tested | How, in src/ |
 |-|-|
 | Which marks in a drawing touch. The circuit is proved to have just the parts and links that were found there | wiring.tests reads random drawings in a second way, and yards.tests draws random substations and reads them back |
-| Reading kinds, normal positions, rules, `found` lines and steps from their text | drills.tests writes random exercises, and compares each stage with a slow rehearsal that lists every path. statement.tests tries every line ending, and plan.tests each kind of mistake |
+| Reading kinds, normal positions, rules, `found` lines and steps from their text | drills.tests writes random exercises, and compares each row with a slow rehearsal that lists every path. statement.tests tries every line ending, and plan.tests each kind of mistake |
 | That a plan is refused for grounding a source only if it does, the first row's title, and the list of what was found off normal | drills.tests and screen.tests, with switches found at random |
 | Whether an isolating switch carries current. The proof of the verdict takes this answer on trust | current.tests and drills.tests try every path, move the taps along each busbar, and check that a switch which changes anyone's supply is under load |
-| The words for each problem, the step that a broken rule is blamed on, and each path but one from a source to ground. That includes the path to a ground that doesn't count, and the part that's named on it | drills.tests, which also asks for work on every part of random substations |
+| That a plan which fails has each of its problems listed and counted once, at the right row. So a `✓` on a row of such a plan isn't proved to mean that the step is right | drills.tests and screen.tests |
+| The words for each problem, and each path but one from a source to ground. That includes the path to a ground that doesn't count, and the part that's named on it | drills.tests, which also asks for work on every part of random substations |
 | Which permit, part and reason a stopped step names, and the number and order of a permit's refusals | permits.tests, and drills.tests on random plans with permits |
 | That the screen puts the verdict, marks, permits, labels, colors and paths where they belong, and what the keys do | screen.tests checks each screen of random exercises, and view.tests presses the keys and reads the verdict in narrow windows |
 | Saving, loading and undo | app.tests compares them with a plain list and retries failed saves, and plan_file.tests fails the disk and races several saves |
