@@ -46,6 +46,47 @@ test "a model can't start with a source grounded" {
   expect refusal("source S\nground G\nopen G\ndiagram\n[S]-[G]") == "accepted"
 }
 
+// The diagram begins on line 8.
+const tap_heading = """
+  source S
+  line L1
+  ground G
+  customer C
+  open G
+  rule isolate and ground L1 for work
+  diagram
+  """
+
+test "a part that misses the wire that it was meant to tap is refused" {
+  expect refusal("{tap_heading}\n[S]\n |\n |[L1]-[G]\n |\n[C]")
+    == "line 10: L1 isn't wired to any source"
+  expect refusal("{tap_heading}\n[S]------------[C]\n     +-[L1]\n    [G]")
+    == "line 9: L1 isn't wired to any source"
+}
+
+test "so is a model with no source" {
+  expect refusal("line L1\ncustomer C\ndiagram\n[L1]-[C]") == "line 4: L1 isn't wired to any source"
+}
+
+test "a + makes the tap, and then grounding the line is stopped" {
+  station = read("{tap_heading}\n[S]\n |\n +[L1]-[G]\n |\n[C]")
+  expect samples.report(station, "close G").lines()[0]
+    == "1: STOPPED: this would connect a source to ground. S L1 G"
+}
+
+test "any source will do, even behind an open switch, and bare wire needs none" {
+  expect refusal("source S1 S2\ncustomer C1 C2\ndiagram\n[S1]-[C1]\n[S2]-[C2]") == "accepted"
+  expect refusal("source S\nisolator D\nbus B\nopen D\ndiagram\n[S]-[D]-[B]") == "accepted"
+  expect refusal("source S\nbus B\ndiagram\n[S]-[B] ++\n        ++") == "accepted"
+}
+
+test "every other refusal comes before that of a part with no source" {
+  rest = "\nsource S\nground G\nbus A B\ndiagram\n[A]-[B]\n[S]-[G]"
+  expect refusal("open G" + rest) == "line 6: A isn't wired to any source"
+  expect refusal("rule keep X supplied" + rest) == "line 1: the model has nothing named X"
+  expect refusal(rest) == "a source starts out grounded: S → G"
+}
+
 test "a damaged model is read or refused" (at: u16, typed: Text) {
   text = samples.riverside_text
   cut = at % text.size
