@@ -3,7 +3,7 @@
 import ./circuit { Circuit, Id, Kind, Part, Positions }
 import ./drawing { Drawing, Mark }
 import ./mistake { Mistake }
-import ./paths { is_wired }
+import ./paths { are_joined, is_wired }
 import ./rule_reader
 import ./rules { Rules }
 import ./statement { Statement }
@@ -24,6 +24,7 @@ pub fn read(text: Str) -> Model {
   claim if succeeds { not switching.is_faulted(result.circuit, result.normal) }
   claim if succeeds { has_drawn_parts(result.circuit, result.drawing) }
   claim if succeeds { has_wiring(result.circuit, result.drawing.links) }
+  claim if succeeds { is_wired_to_sources(result.circuit) }
 
   statements = statement.split(text)
   heading = statements.find_where(each => each.words is ["diagram"])
@@ -60,6 +61,13 @@ spec fn has_wiring(circuit: Circuit, links: [(Size, Size)]) -> Bool {
     every other: Id {
       is_wired(circuit, one, other) == (links.has((one, other)) or links.has((other, one)))
     }
+  }
+}
+
+// Whether a source would reach each named part, with every switch closed.
+spec fn is_wired_to_sources(circuit: Circuit) -> Bool {
+  every id in 0..circuit.parts.size {
+    circuit.parts[id].kind is :wire or are_joined(circuit, Set(), :kind(:source), :part(id))
   }
 }
 

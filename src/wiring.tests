@@ -47,14 +47,20 @@ fn Sketch.new(edit rng: Rng) -> Sketch {
   Sketch { pieces }
 }
 
-// The diagram begins on line 3, and all its parts are buses.
-fn Sketch.model_text(self) -> Text {
-  names = @pieces.filter(piece => piece.cell is :name).map(piece => piece.name())
+fn Sketch.names(self) -> List<Text> {
+  @pieces.filter(piece => piece.cell is :name).map(piece => piece.name())
+}
+
+const first_line = 4  // of the diagram
+
+// Each part that isn't one of these buses is a source.
+fn Sketch.model_text(self, buses: [Text] = []) -> Text {
+  sources = @names().filter(name => not buses.has(name))
   lines = List.filled_by(rows, row => {
     @pieces.filter(piece => piece.row == row).map(piece => piece.text).join("")
   })
 
-  "bus {names.join(" ")}\ndiagram\n" + lines.join("\n")
+  "source {sources.join(" ")}\nbus {buses.join(" ")}\ndiagram\n" + lines.join("\n")
 }
 
 fn Piece.name(self) -> Text {
@@ -152,15 +158,46 @@ test "a drawing is refused for as long as anything in it is loose" (seed: u64) {
       "the wire in column {piece.column + 1} has a loose end"
     }
 
-    expect refusal(sketch) == "line {piece.row + 3}: {reason}"
+    expect refusal(sketch) == "line {first_line + piece.row}: {reason}"
     sketch.mend(loose)
   }
 
   expect refusal(sketch) is none
 }
 
-fn refusal(sketch: Sketch) -> Text? {
-  _ = model.read(sketch.model_text()) catch e { return e.describe() }
+fn refusal(sketch: Sketch, buses: [Text] = []) -> Text? {
+  _ = model.read(sketch.model_text(buses)) catch e { return e.describe() }
+  none
+}
+
+test "a drawing is refused at its first part that no source reaches, if it has one" (seed: u64) {
+  sketch = tidy_sketch(seed)
+  contacts = sketch.contacts()
+  var rng = random.new(~seed), buses = sketch.names()
+  rng.shuffle(edit buses)
+
+  // The buses become sources, one at a time.
+  var is_fed = List.filled(sketch.pieces.size, false)
+  while buses.last() is some(next_source) {
+    expect refusal(sketch, buses) == sketch.first_unfed(is_fed)
+      .map(piece => "line {first_line + piece.row}: {piece.name()} isn't wired to any source")
+    start = sketch.pieces.find_where(piece => piece.name() == next_source) else panic("it's drawn")
+    feed(contacts, start, edit is_fed)
+    _ = buses.pop()
+  }
+}
+
+fn feed(contacts: [Contact], piece: Size, edit is_fed: List<Bool>) {
+  if is_fed[piece] { return }
+  is_fed[piece] = true
+  for next in partners(contacts, piece) { feed(contacts, next, edit is_fed) }
+}
+
+fn Sketch.first_unfed(self, is_fed: [Bool]) -> Piece? {
+  for at, piece in @pieces {
+    if piece.cell is :name and not is_fed[at] { return piece }
+  }
+
   none
 }
 
