@@ -14,6 +14,7 @@
 8. From a permit's issue to its cancellation, everything that it covers stays isolated, and grounded if it needs to be, whatever the steps and stuck breakers.
 9. No plan passes with a permit refused, or still in force at the end.
 10. A rehearsal starts with each switch where the plan says it was found, and every other in its normal position.
+11. A model loads only if each of its named parts is wired to a source.
 
 ## Other rules
 - An open breaker isn't isolation. Equipment is isolated only if no closed path would reach a source even with every breaker closed. What only a breaker holds off is dead, or "grounded, not isolated".
@@ -42,6 +43,7 @@
 - At 30 columns or more the heading shows the verdict whole. The title is shortened first, and then the list of stuck breakers.
 - Lines end with LF or CR LF. A model or a plan with any other line break between its words is refused. Saving ends every line with CR LF if any had it, and drops a byte-order mark.
 - Names are one word, and case matters. A model with a loose wire, a tab or another control character within its diagram, or a switch with the wrong number of wires, is refused.
+- A model's other refusals come before that of a part that's wired to no source, which names the first such part in reading order. A loop of bare wire needs no source.
 - A return that wasn't written follows the outage as that's reordered. Moving a step in it, into it or out of it writes it into the plan.
 - A comment beside a step moves with it, and one on its own line stays.
 - A plan that came through a pipe can't be saved or loaded again.

@@ -103,6 +103,14 @@ diagram
 ```
 The kinds are `source`, `customer`, `line`, `transformer`, `bus`, `breaker`, `isolator` and `ground`, each followed by any number of names. All that follows `diagram` is the drawing, and that's also the wiring. `-` and `|` are wires, `+` joins whatever leads to it on any side, `-|-` crosses without touching, and quotes hold a caption.
 
+**Some neighboring marks don't join.** A `|` joins only what's above and below it, and a `-` only what's to its left and right. So these aren't joined:
+- a name, a `+` or another wire that's beside a `|`, as in `|[L1]`. A tap needs a `+`, as in `+[L1]`,
+- a name, a `+` or another wire that's above or below a `-`,
+- two names, one above the other, and
+- marks that meet only at a corner.
+
+A model is refused if a named part would reach no source even with every switch closed, as in "line 10: L1 isn't wired to any source". **A missed join isn't caught if the part is also fed another way.**
+
 **A transformer needs a grounding switch on each side.** A ground holds along wires, buses, lines and closed isolating switches. It doesn't count through a breaker, even a closed or stuck one, or through a transformer or a customer. A transformer, a customer or a closed breaker is itself grounded only when every wire that touches it is.
 
 | After `rule` | It's broken when |
@@ -116,6 +124,9 @@ The kinds are `source`, `customer`, `line`, `transformer`, `bus`, `breaker`, `is
 
 ## What's proved
 These hold for any circuit, plan and stuck breakers. Reading them from their files and drawing the screen are only tested, as the table below says.
+
+**Models**
+- A model loads only if a source would reach each of its named parts, with every switch closed.
 
 **Steps**
 - A rehearsal starts with each switch where a `found` line puts it, and every other in its normal position. No plan that's accepted has a switch found both open and closed.
@@ -149,6 +160,7 @@ These hold for any circuit, plan and stuck breakers. Reading them from their fil
 | Only tested | How, in src/ |
 |-|-|
 | Which marks in a drawing touch. The circuit is proved to have just the parts and links that were found there | wiring.tests reads random drawings in a second way, and yards.tests draws random substations and reads them back |
+| That a model whose parts are all wired to sources does load, and which part and line a refusal names | wiring.tests and yards.tests, on random drawings and substations |
 | Reading kinds, normal positions, rules, `found` lines and steps from their text | drills.tests writes random exercises, and compares each row with a slow rehearsal that lists every path. statement.tests tries every line ending, and plan.tests each kind of mistake |
 | That a plan is refused for grounding a source only if it does, the first row's title, and the list of what was found off normal | drills.tests and screen.tests, with switches found at random |
 | Whether an isolating switch carries current. The proof of the verdict takes this answer on trust | current.tests and drills.tests try every path, move the taps along each busbar, and check that a switch which changes anyone's supply is under load |

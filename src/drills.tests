@@ -538,13 +538,20 @@ fn check_stages(drill: Drill) {
 // asks for work on every part. It returns several sets of open switches.
 fn work_everywhere(seed: u64) -> (Drill, List<Set<Size>>) {
   var rng = random.new(seed)
-  yard = Yard(edit rng)
+
+  // In most yards little can be isolated, so this takes the best of a few.
+  yard = List.filled_by(rng.between(1, 8), _ => Yard(edit rng)).max_by(count_isolatable)
+    else panic("there's at least one")
   draws = List.filled_by(8, _ => {
     isolators = yard.all([:isolator]).filter(_ => rng.chance(0.6))
     Set.of(isolators + yard.all([:breaker, :ground]).filter(_ => rng.chance(0.3)))
   })
 
   (Drill { yard, worksites: Map.of(yard.parts(), part => (part, true)) }, draws)
+}
+
+fn count_isolatable(yard: Yard) -> Int {
+  yard.labels(Set.of(yard.all([:isolator, :ground]))).count(label => label == "isolated")
 }
 
 test "work on any part is judged as it would be by hand, wherever the grounds are" (seed: u64) {

@@ -42,6 +42,10 @@ pub fn read(text: Str) -> Model {
     }
   }
 
+  if first_unwired(model.circuit) is some(id) {
+    fail mistake.at(model.drawing.line_of(id), "{model.circuit.name(id)} isn't wired to any source")
+  }
+
   model
 }
 
@@ -69,6 +73,17 @@ spec fn is_wired_to_sources(circuit: Circuit) -> Bool {
   every id in 0..circuit.parts.size {
     circuit.parts[id].kind is :wire or are_joined(circuit, Set(), :kind(:source), :part(id))
   }
+}
+
+// A part that's drawn against a wire, but isn't joined to it, would look isolated when it's live.
+fn first_unwired(circuit: Circuit) -> Id? {
+  claim (result is none) == is_wired_to_sources(circuit)
+
+  for id, is_reached in paths.reached(circuit, Set(), :kind(:source)) {
+    if not is_reached and circuit.kind(id) is not :wire { return id }
+  }
+
+  none
 }
 
 pub fn Model.find(self, name: Str, line: Int) -> Id {

@@ -14,13 +14,21 @@ pub data Yard { items: List<Item> = [], picture: List<Text> = [], normally_open:
 const rails = 4
 const margin = 9
 
+// A yard with a part that no source is wired to would be refused.
+pub fn Yard.new(edit rng: Rng) -> Yard {
+  loop {
+    yard = any_yard(edit rng)
+    if yard.first_unwired() is none { return yard }
+  }
+}
+
 // Wires run down the page as rails, with a part at each end. The other parts tap into them:
 //
 //            [P00] [P01]
 //   +-[P04]--|-----+
 //   +--------+     |
 //            [P07] [P08]
-pub fn Yard.new(edit rng: Rng) -> Yard {
+fn any_yard(edit rng: Rng) -> Yard {
   var yard = Yard {}
   var ends =
     yard.add_row([:source] + picks(edit rng, rails - 1, [:source, :bus, :bus, :line, :line]))
@@ -135,6 +143,12 @@ fn Yard.reach(self, role: Role, blocked: Set<Size>) -> Set<Size> {
   Set.of(@paths_from(@all([role]), blocked).map(path => end(path)))
 }
 
+// The items are numbered in reading order.
+fn Yard.first_unwired(self) -> Size? {
+  wired = @reach(:source, Set())
+  @parts().filter(item => not wired.has(item)).min()
+}
+
 pub fn Yard.without_breakers(self, open: Set<Size>) -> Set<Size> {
   open.difference(Set.of(@all([:breaker])))
 }
@@ -159,6 +173,18 @@ pub fn Yard.labels(self, open: Set<Size>) -> List<Text> {
     (false, false) => "isolated"
     (false, true) => "isolated and grounded"
   })
+}
+
+test "a substation is refused just when it has a part that no source is wired to" (seed: u64) {
+  var rng = random.new(seed)
+  yard = any_yard(edit rng)
+  expected = yard.first_unwired().map(item => "{name(item)} isn't wired to any source")
+  _ = model.read(yard.model_text()) catch e {
+    expect e.message == expected
+    return
+  }
+
+  expect expected is none
 }
 
 test "a substation that's drawn and read back conducts as it was built to" (seed: u64) {
