@@ -1,30 +1,9 @@
-// A Session runs the view with no terminal.
 import io
 import system { FakeDisk }
-import extra/tui { Frame }
-import ./model
-import ./plan_file
+import ./desk { Desk }
 import ./samples { t1_back, t1_found, t1_out }
 
 with Fs, Disk, FileInfo, FileControl = FakeDisk.new()
-
-type Desk { app: App, session: ui.Session }
-
-fn Desk.new(steps: Str, model_text: Str = samples.riverside_text) -> Desk {
-  station = model.read(model_text)
-  Fs.files["a.plan"] = steps.replace(";", "\n").into_bytes()
-  Desk { app: App(station, plan_file.load("a.plan", station)), session: ui.Session.new((80, 24)) }
-}
-
-fn Desk.frame(edit self) -> Frame {
-  @session.render((edit provider) => with ui.View = edit provider { show(edit @app) })
-}
-
-// Returns the screen after these keys.
-fn Desk.press(edit self, typed: Str) -> ignorable Text {
-  @session.send_keys(typed)
-  @frame().text()
-}
 
 test "each step redraws the diagram, and says what's out of service" {
   var desk = Desk(samples.outage_text)
