@@ -15,6 +15,7 @@
 9. No plan passes with a permit refused, or still in force at the end.
 10. A rehearsal starts with each switch where the plan says it was found, and every other in its normal position.
 11. A model loads only if each of its named parts is wired to a source.
+12. Neither `l` nor `q` drops an unsaved plan without asking.
 
 ## Other rules
 - An open breaker isn't isolation. Equipment is isolated only if no closed path would reach a source even with every breaker closed. What only a breaker holds off is dead, or "grounded, not isolated".
@@ -47,4 +48,4 @@
 - A return that wasn't written follows the outage as that's reordered. Moving a step in it, into it or out of it writes it into the plan.
 - A comment beside a step moves with it, and one on its own line stays.
 - A plan that came through a pipe can't be saved or loaded again.
-- Saving is refused if someone else has changed the file since it was read. If the disk fails a save of my changes, the plan counts as unsaved until it's saved or loaded, even after an undo. `q` asks about unsaved changes, and Ctrl-C doesn't.
+- Saving is refused if someone else has changed the file since it was read. If the disk fails a save of my changes, the plan counts as unsaved until it's saved or loaded, even after an undo. Ctrl-C quits without asking.

@@ -45,6 +45,8 @@ space step  n problem  [ earlier  ] later  s stuck  ? keys  q quit
 | Tab | Let the arrows scroll the step's details |
 | `?`, `q` | List the keys, or quit |
 
+If the plan isn't saved, its panel's title is "Plan (w to save)", and `l` and `q` ask first. `d` discards your changes, and Escape goes back. `u` takes back a load, but a load that leaves the plan as it was takes no undo.
+
 ## Writing a plan
 Each step is a line that says `open SWITCH`, `close SWITCH`, `issue PERMIT on PART…` or `cancel PERMIT`, and `#` begins a comment. A line that says `return` begins the return to service. Without one, the return is the plan undone from last step to first.
 
@@ -168,7 +170,7 @@ These hold for any circuit, plan and stuck breakers. Reading them from their fil
 | The words for each problem, and each path but one from a source to ground. That includes the path to a ground that doesn't count, and the part that's named on it | drills.tests, which also asks for work on every part of random substations |
 | Which permit, part and reason a stopped step names, and the number and order of a permit's refusals | permits.tests, and drills.tests on random plans with permits |
 | That the screen puts the verdict, marks, permits, labels, colors and paths where they belong, and what the keys do | screen.tests checks each screen of random exercises, and view.tests presses the keys and reads the verdict in narrow windows |
-| Saving, loading and undo | app.tests compares them with a plain list and retries failed saves, and plan_file.tests fails the disk and races several saves |
+| Saving, loading and undo, and when a question comes first | app.tests compares them with a plain list and retries failed saves, keys.tests presses keys at random while an editor rewrites the file, and plan_file.tests fails the disk and races several saves |
 
 The proofs don't show that the program never panics or hangs. They share three short definitions with the code, `End.is_at`, `Circuit.kind` and `Positions.at`, which the slow rehearsal doesn't use.
 

@@ -128,6 +128,11 @@ pub fn App.reload(edit self) {
     return
   }
 
+  if @file.plan == @plan {
+    @notice = "Loaded. Nothing has changed."
+    return
+  }
+
   @revise(@file.plan, @stuck)
   @notice = "Loaded. Press u to go back to the plan that you had."
 }

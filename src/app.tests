@@ -112,7 +112,7 @@ test "no mix of moving, undoing, saving and loading loses a line" (draft: Draft,
       }
       :reload => {
         app.reload()
-        paper.past.push(paper.lines)
+        if paper.on_disk != paper.lines { paper.past.push(paper.lines) }
         (paper.lines, paper.last_seen) = (paper.on_disk, paper.on_disk)
       }
       :edit_elsewhere(other) => {

@@ -6,7 +6,8 @@ import ./circuit { Id, Position }
 pub type Dialog =
   | help
   | breakers(Size)  // with the selected row
-  | unsaved
+  | quit
+  | load
 
 const key_guide = """
   ↓ ↑  space  j k   next or previous step
@@ -29,7 +30,8 @@ pub fn show(edit app: App) {
       ui.text(key_guide)
       close_at_escape(edit app)
     })
-    :unsaved => ui.dialog("unsaved", "Quit", () => confirm_quit(edit app))
+    :quit => ui.dialog("quit", "Quit", () => confirm_quit(edit app))
+    :load => ui.dialog("load", "Load", width: :fit, () => confirm_load(edit app))
     :breakers(row) =>
       ui.dialog("breakers", "Stuck breakers", width: :fixed(60), () => breakers(edit app, row))
   }
@@ -79,6 +81,16 @@ fn confirm_quit(edit app: App) {
   }
 
   if ui.is_pressed(:char('d'), help: "discard") { ui.quit() }
+  close_at_escape(edit app)
+}
+
+fn confirm_load(edit app: App) {
+  ui.text("Your changes to the plan aren't saved. Load the file anyway?")
+  if ui.is_pressed(:char('d'), help: "discard and load") {
+    app.reload()
+    app.dialog = none
+  }
+
   close_at_escape(edit app)
 }
 

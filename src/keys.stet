@@ -21,9 +21,12 @@ pub fn handle(edit app: App) {
   if ui.is_pressed(:char('u')) { app.undo() }
   if ui.is_pressed(:char('s'), help: "stuck") { app.dialog = dialogs.choose_breaker(app) }
   if ui.is_pressed(:char('w')) { app.save() }
-  if ui.is_pressed(:char('l')) { app.reload() }
+  if ui.is_pressed(:char('l')) {
+    if app.is_saved() { app.reload() } else { app.dialog = :load }
+  }
+
   if ui.is_pressed(:char('?'), help: "keys") { app.dialog = :help }
   if ui.is_pressed(:char('q'), help: "quit") {
-    if app.is_saved() { ui.quit() } else { app.dialog = :unsaved }
+    if app.is_saved() { ui.quit() } else { app.dialog = :quit }
   }
 }

@@ -193,6 +193,7 @@ test "a breaker can stick on the way back into service" {
 test "breakers stay stuck while others are marked, steps are moved and the plan is loaded" {
   var desk = Desk(samples.outage_text)
   expect desk.press("jjsc").contains("CB2 is stuck, and didn't open.")
+  if each(false, true) { io.save("a.plan", "{samples.outage_text}# edited") }
   screen = desk.press("kso{each("", "]", "l")}s")
   expect screen.contains("CB2 is stuck closed") and screen.contains("TIE is stuck open")
 }
@@ -271,7 +272,7 @@ test "a plan that's also edited elsewhere loses neither version" {
   io.save("a.plan", "open F3")
   expect desk.press("j]\x1b[Fqw").contains("Not saved") and not desk.session.has_quit()
   expect not desk.press("k").contains("Not saved")
-  expect desk.press("l").contains("1. open F3")
+  expect desk.press("ld").contains("1. open F3")
   expect desk.press("uw").contains("Saved.") and io.read_text("a.plan") == "open F2\nopen F1\n"
 }
 
