@@ -7,6 +7,7 @@ with Fs, Disk, FileInfo, FileControl = FakeDisk.new()
 
 const escape = "\x1b"
 const load_question = "Your changes to the plan aren't saved. Load the file anyway?"
+const replace_question = "You undid a load. Replace the plan in the file?"
 
 // The sample exercise, with its first step moved down.
 fn moved() -> Desk {
@@ -52,4 +53,44 @@ test "nothing is discarded if the file can't be loaded" {
   screen = desk.press("d")
   expect screen.contains("Not loaded: line 1: ") and screen.contains("✗ 8 problems")
   expect desk.asks_at_q()
+}
+
+const with_permit: Text = "{samples.outage_text}issue P1 on T1\n"
+
+// The sample outage, after a line was added to its file and loaded, and that was undone.
+fn after_undone_load() -> Desk {
+  var desk = Desk(samples.outage_text)
+  io.save("a.plan", with_permit)
+  expect desk.press("l").contains("Loaded. Press u ")
+  desk.press("u")
+  desk
+}
+
+test "saving asks before it replaces a load that was undone, and a second w isn't an answer" {
+  var desk = after_undone_load()
+  expect desk.press("qww").contains(replace_question)
+  expect desk.press(escape).contains("q quit") and not desk.session.has_quit()
+  expect desk.press("ww").contains(replace_question)
+  desk.press(escape)
+  expect io.read_text("a.plan") == with_permit
+  desk.press("qwy")
+  expect desk.session.has_quit() and io.read_text("a.plan") == samples.outage_text
+}
+
+test "y doesn't write over a file that has changed again, or quit" {
+  var desk = after_undone_load()
+  expect desk.press("qw").contains(replace_question)
+  io.save("a.plan", "open F1")
+  expect desk.press("y").contains("Not saved: the file has been changed")
+  expect not desk.session.has_quit() and io.read_text("a.plan") == "open F1"
+}
+
+test "if the disk fails that save, the program stays, and the next save asks again" {
+  var desk = after_undone_load()
+  expect desk.press("qw").contains(replace_question)
+  Fs.syncs_before_failure = each(0, 1)
+  expect desk.press("y").contains("Not saved: ") and not desk.session.has_quit()
+  Fs.syncs_before_failure = none
+  expect desk.press("w").contains(replace_question)
+  expect desk.press("y").contains("Saved.") and not desk.session.has_quit()
 }
