@@ -22,19 +22,25 @@ table Key | typed: Str {
   load    | "l"
   quit    | "q"
   discard | "d"
+  yes     | "y"
   escape  | "\x1b"
 }
 
-table Question | words: Str {
-  quit         | "Your changes to the plan aren't saved.  "
-  load         | "Your changes to the plan aren't saved. Load the file anyway?"
+table Question     | words: Str {
+  quit             | "Your changes to the plan aren't saved.  "
+  load             | "Your changes to the plan aren't saved. Load the file anyway?"
+  replace          | "You undid a load. Replace the plan in the file?"
+  replace_and_quit | "You undid a load. Replace the plan in the file?"
 }
+
+data Change { plan_before: Text, is_load: Bool }
 
 data Paper {
   plan: Text = first_plan,
   on_disk: Text = first_plan,
   last_seen: Text = first_plan,  // on disk, when it was last loaded or saved
-  past: List<Text> = [],
+  past: List<Change> = [],
+  has_undone_load: Bool = false,
   question: Question? = none,
   notice: Text = "",  // how it begins
   has_quit: Bool = false,
@@ -42,28 +48,40 @@ data Paper {
 
 fn Paper.is_saved(self) -> Bool { @plan == @last_seen }
 
+fn Paper.has_to_confirm_save(self) -> Bool { @has_undone_load and not @is_saved() }
+
 fn Paper.press(edit self, key: Key) {
   @notice = ""
   match (@question.take(), key) {
     (none, :reorder) => @reorder()
     (none, :undo) => @undo()
-    (none, :save) => _ = @save()
+    (none, :save) => if @has_to_confirm_save() { @question = :replace } else { _ = @save() }
     (none, :load) => if @is_saved() { @load() } else { @question = :load }
     (none, :quit) => if @is_saved() { @has_quit = true } else { @question = :quit }
     (some(:load), :discard) => @load()
     (some(:quit), :discard) => @has_quit = true
-    (some(:quit), :save) => @has_quit = @save()
+    (some(:quit), :save) => if @has_to_confirm_save() {
+      @question = :replace_and_quit
+    } else {
+      @has_quit = @save()
+    }
+    (some(:replace), :yes) => _ = @save()
+    (some(:replace_and_quit), :yes) => @has_quit = @save()
     (_, :escape) => {}
     (unanswered, _) => @question = unanswered
   }
 }
 
 fn Paper.reorder(edit self) {
-  @past.push(@plan)
+  @past.push(Change { plan_before: @plan, is_load: false })
   @plan = @plan.lines().reversed().map(line => "{line}\n").join("")
 }
 
-fn Paper.undo(edit self) { @plan = @past.pop() else return }
+fn Paper.undo(edit self) {
+  change = @past.pop() else return
+  @plan = change.plan_before
+  if change.is_load { @has_undone_load = true }
+}
 
 fn Paper.save(edit self) -> Bool {
   if @on_disk != @last_seen {
@@ -71,7 +89,8 @@ fn Paper.save(edit self) -> Bool {
     return false
   }
 
-  (@on_disk, @last_seen, @notice) = (@plan, @plan, "Saved.")
+  @agree_on(@plan)
+  @notice = "Saved."
   true
 }
 
@@ -85,10 +104,15 @@ fn Paper.load(edit self) {
     @notice = "Loaded. Nothing has changed."
   } else {
     @notice = "Loaded. Press u "
-    @past.push(@plan)
+    @past.push(Change { plan_before: @plan, is_load: true })
   }
 
-  (@plan, @last_seen) = (@on_disk, @on_disk)
+  @agree_on(@on_disk)
+}
+
+// After a save or a load, only the list of changes is left from before.
+fn Paper.agree_on(edit self, plan: Str) {
+  self = Paper { plan, on_disk: plan, last_seen: plan, past: @past, notice: @notice }
 }
 
 fn press_in_both(edit desk: Desk, edit paper: Paper, key: Key) {
