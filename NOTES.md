@@ -15,7 +15,7 @@
 9. No plan passes with a permit refused, or still in force at the end.
 10. A rehearsal starts with each switch where the plan says it was found, and every other in its normal position.
 11. A model loads only if each of its named parts is wired to a source.
-12. Neither `l` nor `q` drops an unsaved plan without asking.
+12. Neither `l` nor `q` drops an unsaved plan without asking, and a save never replaces a plan that I loaded and then undid without asking.
 
 ## Other rules
 - An open breaker isn't isolation. Equipment is isolated only if no closed path would reach a source even with every breaker closed. What only a breaker holds off is dead, or "grounded, not isolated".

@@ -20,12 +20,13 @@ pub type App {
   pub notice: Text? = none,  // shown until the next key
   file: PlanFile,
   history: List<Version> = [],
+  has_undone_load: Bool = false,  // since the last save or load that succeeded
 }
   // What's shown is never left over from another order of steps, or other stuck breakers.
   claim @stages.value == rehearsal.rehearse(@model.value, @plan, @stuck)
 
 // What undo goes back to.
-data Version { plan: Frozen<Plan>, stuck: Stuck, selected: Size }
+data Version { plan: Frozen<Plan>, stuck: Stuck, selected: Size, is_before_load: Bool }
 
 pub fn App.new(take model: Model, take file: PlanFile) -> App {
   stages = Frozen.of(rehearsal.rehearse(model, file.plan, Map()))
@@ -105,11 +106,15 @@ pub fn App.set_stuck(edit self, breaker: Id, position: Position?) {
 
 pub fn App.undo(edit self) {
   version = @history.pop() else return
+  if version.is_before_load { @has_undone_load = true }
   @selected = version.selected
   @rehearse(version.plan.value, version.stuck)
 }
 
 pub fn App.is_saved(self) -> Bool { @file.holds(@plan) }
+
+// There's no redo, so the file may have the only copy of a plan that was loaded and then undone.
+pub fn App.would_replace_load(self) -> Bool { @has_undone_load and not @is_saved() }
 
 pub fn App.save(edit self) {
   @file.save(@plan) catch e {
@@ -117,6 +122,7 @@ pub fn App.save(edit self) {
     return
   }
 
+  @has_undone_load = false
   @notice = "Saved."
 }
 
@@ -128,17 +134,24 @@ pub fn App.reload(edit self) {
     return
   }
 
+  @has_undone_load = false
   if @file.plan == @plan {
     @notice = "Loaded. Nothing has changed."
     return
   }
 
-  @revise(@file.plan, @stuck)
+  @revise(@file.plan, @stuck, is_load: true)
   @notice = "Loaded. Press u to go back to the plan that you had."
 }
 
-fn App.revise(edit self, take plan: Plan, take stuck: Stuck) {
-  @history.push(Version { plan: Frozen.of(@plan), stuck: @stuck, selected: @selected })
+fn App.revise(edit self, take plan: Plan, take stuck: Stuck, is_load: Bool = false) {
+  @history.push(Version {
+    plan: Frozen.of(@plan),
+    stuck: @stuck,
+    selected: @selected,
+    is_before_load: is_load,
+  })
+
   @rehearse(plan, stuck)
 }
 

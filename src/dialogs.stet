@@ -8,6 +8,9 @@ pub type Dialog =
   | breakers(Size)  // with the selected row
   | quit
   | load
+  | replace(AfterSaving)
+
+pub type AfterSaving = stay | quit
 
 const key_guide = """
   ↓ ↑  space  j k   next or previous step
@@ -32,6 +35,8 @@ pub fn show(edit app: App) {
     })
     :quit => ui.dialog("quit", "Quit", () => confirm_quit(edit app))
     :load => ui.dialog("load", "Load", width: :fit, () => confirm_load(edit app))
+    :replace(next) =>
+      ui.dialog("replace", "Save", width: :fit, () => confirm_replace(edit app, next))
     :breakers(row) =>
       ui.dialog("breakers", "Stuck breakers", width: :fixed(60), () => breakers(edit app, row))
   }
@@ -75,11 +80,7 @@ fn mark(edit app: App, breaker: Id, position: Position?) {
 
 fn confirm_quit(edit app: App) {
   ui.text("Your changes to the plan aren't saved.")
-  if ui.is_pressed(:char('w'), help: "save") {
-    app.save()
-    if app.is_saved() { ui.quit() } else { app.dialog = none }
-  }
-
+  if ui.is_pressed(:char('w'), help: "save") { save_or_ask(edit app, :quit) }
   if ui.is_pressed(:char('d'), help: "discard") { ui.quit() }
   close_at_escape(edit app)
 }
@@ -92,6 +93,22 @@ fn confirm_load(edit app: App) {
   }
 
   close_at_escape(edit app)
+}
+
+pub fn save_or_ask(edit app: App, next: AfterSaving) {
+  if app.would_replace_load() { app.dialog = :replace(next) } else { save(edit app, next) }
+}
+
+fn confirm_replace(edit app: App, next: AfterSaving) {
+  ui.text("You undid a load. Replace the plan in the file?")
+  if ui.is_pressed(:char('y'), help: "replace") { save(edit app, next) }
+  close_at_escape(edit app)
+}
+
+fn save(edit app: App, next: AfterSaving) {
+  app.save()
+  app.dialog = none
+  if next is :quit and app.is_saved() { ui.quit() }
 }
 
 fn close_at_escape(edit app: App) {

@@ -20,7 +20,7 @@ pub fn handle(edit app: App) {
   if ui.is_pressed(:char(']'), help: "later") { app.move_step(:later) }
   if ui.is_pressed(:char('u')) { app.undo() }
   if ui.is_pressed(:char('s'), help: "stuck") { app.dialog = dialogs.choose_breaker(app) }
-  if ui.is_pressed(:char('w')) { app.save() }
+  if ui.is_pressed(:char('w')) { dialogs.save_or_ask(edit app, :stay) }
   if ui.is_pressed(:char('l')) {
     if app.is_saved() { app.reload() } else { app.dialog = :load }
   }

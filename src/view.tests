@@ -273,7 +273,7 @@ test "a plan that's also edited elsewhere loses neither version" {
   expect desk.press("j]\x1b[Fqw").contains("Not saved") and not desk.session.has_quit()
   expect not desk.press("k").contains("Not saved")
   expect desk.press("ld").contains("1. open F3")
-  expect desk.press("uw").contains("Saved.") and io.read_text("a.plan") == "open F2\nopen F1\n"
+  expect desk.press("uwy").contains("Saved.") and io.read_text("a.plan") == "open F2\nopen F1\n"
 }
 
 test "a mistake in an edited plan is shown, and the old plan stays" {
