@@ -94,3 +94,29 @@ test "if the disk fails that save, the program stays, and the next save asks aga
   expect desk.press("w").contains(replace_question)
   expect desk.press("y").contains("Saved.") and not desk.session.has_quit()
 }
+
+// A new order was saved, an editor wrote the old one back, and then a save was refused.
+fn after_refusal() -> Desk {
+  var desk = moved()
+  desk.press("w")
+  io.save("a.plan", samples.mistakes_text)
+  expect desk.press("w").contains("Not saved: the file has been changed. Press l to load it.")
+  desk
+}
+
+test "an order that the file no longer holds is unsaved, and can be put back" {
+  var desk = after_refusal()
+  expect desk.press("").contains("Plan (w to save)") and desk.asks_at_q()
+  desk.press(escape)
+  expect desk.press("lduwy").contains("Saved.")
+  expect io.read_text("a.plan").lines()[1..3] == ["close TIE", "open CB2"]
+  desk.press("q")
+  expect desk.session.has_quit()
+}
+
+test "it stays unsaved through an undo, and a load that fails" {
+  var desk = after_refusal()
+  io.save("a.plan", "Open CB1")
+  desk.press(each("u", "]u", "ld"))
+  expect desk.asks_at_q()
+}
