@@ -27,7 +27,8 @@ type Actions = List<Action> where it.size <= 24
 data Paper {
   lines: List<Text>,
   on_disk: List<Text>,
-  last_seen: List<Text>,  // on disk, when it was last loaded or saved
+  last_seen: List<Text>,           // on disk, when it was last loaded or saved
+  was_save_refused: Bool = false,  // since then
   past: List<List<Text>> = [],
 }
 
@@ -106,6 +107,7 @@ test "no mix of moving, undoing, saving and loading loses a line" (draft: Draft,
         app.save()
         is_allowed = paper.on_disk == paper.last_seen
         expect (app.notice == "Saved.") == is_allowed
+        paper.was_save_refused = not is_allowed
         if is_allowed {
           (paper.on_disk, paper.last_seen) = (paper.lines, paper.lines)
         }
@@ -114,6 +116,7 @@ test "no mix of moving, undoing, saving and loading loses a line" (draft: Draft,
         app.reload()
         if paper.on_disk != paper.lines { paper.past.push(paper.lines) }
         (paper.lines, paper.last_seen) = (paper.on_disk, paper.on_disk)
+        paper.was_save_refused = false
       }
       :edit_elsewhere(other) => {
         paper.on_disk = lines_of(other)
@@ -122,7 +125,7 @@ test "no mix of moving, undoing, saving and loading loses a line" (draft: Draft,
     }
 
     expect app.plan.lines.map(line => line.text) == paper.lines
-    expect app.is_saved() == (paper.lines == paper.last_seen)
+    expect app.is_saved() == (paper.lines == paper.last_seen and not paper.was_save_refused)
     expect io.read_text("a.plan") == contents(paper.on_disk)
   }
 }

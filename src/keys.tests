@@ -41,12 +41,13 @@ data Paper {
   last_seen: Text = first_plan,  // on disk, when it was last loaded or saved
   past: List<Change> = [],
   has_undone_load: Bool = false,
+  was_save_refused: Bool = false,
   question: Question? = none,
   notice: Text = "",  // how it begins
   has_quit: Bool = false,
 }
 
-fn Paper.is_saved(self) -> Bool { @plan == @last_seen }
+fn Paper.is_saved(self) -> Bool { @plan == @last_seen and not @was_save_refused }
 
 fn Paper.has_to_confirm_save(self) -> Bool { @has_undone_load and not @is_saved() }
 
@@ -86,6 +87,7 @@ fn Paper.undo(edit self) {
 fn Paper.save(edit self) -> Bool {
   if @on_disk != @last_seen {
     @notice = "Not saved: the file has been changed."
+    @was_save_refused = true
     return false
   }
 

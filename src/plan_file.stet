@@ -42,6 +42,11 @@ pub fn PlanFile.holds(self, wanted: Plan) -> Bool { wanted == @plan and @unconfi
 
 // It won't overwrite what someone else has written since the file was read.
 pub fn PlanFile.save(edit self, revised: Plan) {
+  claim if succeeds { @holds(revised) }
+  claim if fails :changed {
+    every wanted: Plan { not @holds(wanted) }
+  }
+
   ending = if @contents.contains("\r\n") { "\r\n" } else { "\n" }
   contents = revised.lines.map(line => line.text + ending).join("")
   io.update(@path, found => {
