@@ -47,7 +47,7 @@ space step  n problem  [ earlier  ] later  s stuck  ? keys  q quit
 
 If the plan isn't saved, its panel's title is "Plan (w to save)", and `l` and `q` ask first. `d` discards your changes, and Escape goes back. `u` takes back a load, but a load that leaves the plan as it was takes no undo.
 
-From when `u` takes back a load until a save or a load succeeds, saving an unsaved plan asks before it replaces the plan in the file, and `y` says yes. A file that has changed since it was last read is never written over.
+From when `u` takes back a load until a save or a load succeeds, saving an unsaved plan asks before it replaces the plan in the file, and `y` says yes. A file that has changed since it was last read is never written over. After that refusal, the plan counts as unsaved until a save or a load succeeds.
 
 ## Writing a plan
 Each step is a line that says `open SWITCH`, `close SWITCH`, `issue PERMIT on PART…` or `cancel PERMIT`, and `#` begins a comment. A line that says `return` begins the return to service. Without one, the return is the plan undone from last step to first.

@@ -9,7 +9,8 @@ pub type PlanFile {
   path: Path,
   contents: Text,
   pub readonly plan: Plan,
-  unconfirmed: Set<Text> = Set(),  // what failed saves since then may have left in it
+  unconfirmed: Set<Text> = Set(),   // what failed saves since then may have left in it
+  was_found_changed: Bool = false,  // by a save since then
 }
 
 pub type Problem = inaccessible(io.Error) | invalid(Mistake) | changed
@@ -38,7 +39,9 @@ pub fn PlanFile.reload(edit self, model: Model) {
   self = load(@path, model)
 }
 
-pub fn PlanFile.holds(self, wanted: Plan) -> Bool { wanted == @plan and @unconfirmed.is_empty() }
+pub fn PlanFile.holds(self, wanted: Plan) -> Bool {
+  wanted == @plan and @unconfirmed.is_empty() and not @was_found_changed
+}
 
 // It won't overwrite what someone else has written since the file was read.
 pub fn PlanFile.save(edit self, revised: Plan) {
@@ -52,12 +55,20 @@ pub fn PlanFile.save(edit self, revised: Plan) {
   io.update(@path, found => {
     if found is some(bytes) and not @recognizes(bytes) { fail Problem.changed }
     copy contents.bytes
-  }) catch io.Error(e) {
-    if contents != @contents { @unconfirmed.add(contents) }
-    fail Problem.inaccessible(e)
+  }) catch e {
+    match e {
+      Problem(refusal) => {
+        @was_found_changed = true
+        fail refusal
+      }
+      io.Error(error) => {
+        if contents != @contents { @unconfirmed.add(contents) }
+        fail Problem.inaccessible(error)
+      }
+    }
   }
 
-  (@contents, @plan, @unconfirmed) = (contents, revised, Set())
+  self = PlanFile { path: @path, contents, plan: revised }
 }
 
 fn PlanFile.recognizes(self, found: [u8]) -> Bool {
