@@ -6,6 +6,7 @@ import ./samples
 with Fs, Disk, FileInfo, FileControl = FakeDisk.new()
 
 const escape = "\x1b"
+const down = "\x1b[B"
 const load_question = "Your changes to the plan aren't saved. Load the file anyway?"
 const replace_question = "You undid a load. Replace the plan in the file?"
 
@@ -119,4 +120,26 @@ test "it stays unsaved through an undo, and a load that fails" {
   io.save("a.plan", "Open CB1")
   desk.press(each("u", "]u", "ld"))
   expect desk.asks_at_q()
+}
+
+const riverside_breakers: List<Text> = ["F1", "CB1", "CB2", "F2", "TIE", "CB3", "CB4", "F3", "F4"]
+
+fn Desk.highlighted(edit self) -> Text { ui.highlighted_text(@frame()).trim() }
+
+test "in a short window, each breaker is in view as it's chosen, and so are the keys" {
+  var desk = Desk(samples.outage_text)
+  desk.session.resize((80, each(10, 8)))
+  for row, name in riverside_breakers {
+    expect desk.press(if row == 0 { "s" } else { down }).contains("c stuck closed")
+    expect desk.highlighted() == name
+  }
+
+  expect desk.press("c").contains("Stuck: F4 ")
+}
+
+test "a taller window shows all nine breakers at once" {
+  var desk = Desk(samples.outage_text)
+  desk.session.resize((80, each(24, 13)))
+  screen = desk.press("s")
+  for name in riverside_breakers { expect screen.contains("│ {name}  ") }
 }
