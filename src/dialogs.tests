@@ -1,7 +1,9 @@
 import io
+import random
 import system { FakeDisk }
 import ./desk { Desk }
 import ./samples
+import ./yards { pick }
 
 with Fs, Disk, FileInfo, FileControl = FakeDisk.new()
 
@@ -142,4 +144,30 @@ test "a taller window shows all nine breakers at once" {
   desk.session.resize((80, each(24, 13)))
   screen = desk.press("s")
   for name in riverside_breakers { expect screen.contains("│ {name}  ") }
+}
+
+test "from 8 rows up, the breaker that's marked is the one that's seen highlighted" (seed: u64) {
+  run_as_written()
+  var rng = random.new(seed)
+  names = List.filled_by(rng.between(1, 30), number => "B{number}")
+  row = names.map(name => "[{name}]-").join("")
+  var desk = Desk("", "source S\nbus End\nbreaker {names.join(" ")}\ndiagram\n[S]-{row}[End]")
+  desk.press("s")
+  for _ in 0..30 {
+    if rng.chance(0.3) {
+      desk.session.resize((rng.between(20, 100), rng.between(8, 20)))
+    } else {
+      // Any key, click or turn of the wheel that leaves the dialog open.
+      events =
+        desk.session.active_events().filter(event => event is not :key(:char(_) | :escape, _))
+      desk.session.send_event(pick(edit rng, events))
+    }
+
+    expect desk.frame().text().contains("c stuck closed")
+    expect names.has(desk.highlighted())
+  }
+
+  seen = desk.highlighted()
+  desk.press(pick(edit rng, ["c", "o"]))
+  expect samples.names(desk.app.model.value, desk.app.stuck.keys()) == seen
 }
