@@ -16,6 +16,7 @@
 10. A rehearsal starts with each switch where the plan says it was found, and every other in its normal position.
 11. A model loads only if each of its named parts is wired to a source.
 12. Neither `l` nor `q` drops an unsaved plan without asking, and a save never replaces a plan that I loaded and then undid without asking.
+13. From 8 rows up, the breaker that I mark is the one that I see highlighted, and the dialog's keys are in view.
 
 ## Other rules
 - An open breaker isn't isolation. Equipment is isolated only if no closed path would reach a source even with every breaker closed. What only a breaker holds off is dead, or "grounded, not isolated".

@@ -171,7 +171,7 @@ These hold for any circuit, plan and stuck breakers. Reading them from their fil
 | That a plan which fails has each of its problems listed and counted once, at the right row. So a `✓` on a row of such a plan isn't proved to mean that the step is right | drills.tests and screen.tests |
 | The words for each problem, and each path but one from a source to ground. That includes the path to a ground that doesn't count, and the part that's named on it | drills.tests, which also asks for work on every part of random substations |
 | Which permit, part and reason a stopped step names, and the number and order of a permit's refusals | permits.tests, and drills.tests on random plans with permits |
-| That the screen puts the verdict, marks, permits, labels, colors and paths where they belong, and what the keys do | screen.tests checks each screen of random exercises, and view.tests presses the keys and reads the verdict in narrow windows |
+| That the screen puts the verdict, marks, permits, labels, colors and paths where they belong, and what the keys do | screen.tests checks each screen of random exercises, view.tests presses the keys and reads the verdict in narrow windows, and dialogs.tests chooses breakers in short ones |
 | Saving, loading and undo, and when a question comes first | app.tests compares them with a plain list and retries failed saves, keys.tests presses keys at random while an editor rewrites the file, and plan_file.tests fails the disk and races several saves |
 
 The proofs don't show that the program never panics or hangs. They share three short definitions with the code, `End.is_at`, `Circuit.kind` and `Positions.at`, which the slow rehearsal doesn't use.

@@ -54,7 +54,7 @@ fn breakers(edit app: App, row: Size) {
   if ids.is_empty() {
     ui.text("This model has no breakers.")
   } else {
-    chosen = ui.list("breakers", ids.size, row, height: :fixed(min(ids.size, 12)), index => {
+    chosen = ui.list("breakers", ids.size, row, height: :at_most(12), index => {
       ui.label(describe_breaker(app, ids[index]))
     })
 

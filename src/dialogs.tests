@@ -151,8 +151,10 @@ test "from 8 rows up, the breaker that's marked is the one that's seen highlight
   var rng = random.new(seed)
   names = List.filled_by(rng.between(1, 30), number => "B{number}")
   row = names.map(name => "[{name}]-").join("")
-  var desk = Desk("", "source S\nbus End\nbreaker {names.join(" ")}\ndiagram\n[S]-{row}[End]")
-  desk.press("s")
+  model_text = "source S\nbus End\nbreaker {names.join(" ")}\ndiagram\n[S]-{row}[End]"
+  var desk = Desk("open {pick(edit rng, names)}", model_text)
+  desk.session.resize((80, rng.between(8, 20)))
+  desk.press(" s")  // The list opens at that step's breaker.
   for _ in 0..30 {
     if rng.chance(0.3) {
       desk.session.resize((rng.between(20, 100), rng.between(8, 20)))
@@ -163,7 +165,8 @@ test "from 8 rows up, the breaker that's marked is the one that's seen highlight
       desk.session.send_event(pick(edit rng, events))
     }
 
-    expect desk.frame().text().contains("c stuck closed")
+    screen = desk.frame().text()
+    expect screen.contains("c stuck closed") and screen.contains(" back ")  // The keys may wrap.
     expect names.has(desk.highlighted())
   }
 
