@@ -83,6 +83,8 @@ program = subprocess.Popen(command, stdin=terminal, stdout=terminal)
 os.close(terminal)
 try:
     press("", "2 problems")
+    press("s\x1b[Fc", "Stuck: E99")
+    press("u", "2 problems")
     press("n", "Loses supply: Town0")
     press("]", "The plan passes")
     press("w", "Saved.")
@@ -103,7 +105,16 @@ try:
     press("n", "Town99")
     press("]", "The plan passes")
     press("w", "Saved.")
-    os.write(keyboard, b"q")
+
+    # An editor writes over that order, and the trainee puts it back.
+    write("large.plan", steps)
+    press("w", "Not saved")
+    press("ll", "Load the file anyway?")
+    press("d", "Loaded. Press u")
+    press("l", "Nothing")  # Only the cells that differ from the last notice are sent.
+    press("uq", "aren't saved")
+    press("ww", "You undid a load.")
+    os.write(keyboard, b"y")
     assert program.wait(30) == 0
 finally:
     program.kill()
