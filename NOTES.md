@@ -1,8 +1,5 @@
 # Notes
 
-## Open questions about the spec
-- Should a trainee be able to rehearse from switches that were found connecting a source to ground, as `found closed G1` does in Riverside? The ticket says that a rehearsal starts as found, and doesn't list this among its refusals, but rule 1 forbids it. For now rule 1 wins, and the plan is refused on loading.
-
 ## Rules that must always hold
 1. A source is never connected to ground. A step that would do it, through anything at all, is stopped, and I'm shown the path. A plan whose switches were found that way is refused.
 2. Nothing is labeled isolated while a closed path joins it to a source.

@@ -159,6 +159,7 @@ These hold for any circuit, plan and stuck breakers. Reading them from their fil
 - A step that's moved changes places with the next step in that direction, or with `return`. No line of the plan is lost, and no other line moves.
 - After any move, undo, load or stuck mark, the rows are those of the current plan and stuck breakers.
 - Marking a breaker as stuck changes neither the plan nor another breaker's mark. Moving a step or loading the plan keeps every mark.
+- Just after a save is refused because the file has changed, no plan counts as saved. That this lasts until a save or a load succeeds is only tested.
 
 ### Where the proofs stop
 | Only tested | How, in src/ |

@@ -1,4 +1,5 @@
 # Reviews
+The owner has decided every case in the two reviews of 2027-01-08. Cases 1 to 3 of the first, and 1 and 2 of the second, have been fixed. The others stand as built.
 
 ## 2027-01-08, at 703d019
 **No bug found.** Everything below was tried in the built program, on a pseudo-terminal.
