@@ -46,4 +46,4 @@
 - A return that wasn't written follows the outage as that's reordered. Moving a step in it, into it or out of it writes it into the plan.
 - A comment beside a step moves with it, and one on its own line stays.
 - A plan that came through a pipe can't be saved or loaded again.
-- Saving is refused if someone else has changed the file since it was read. After that refusal, or if the disk fails a save of my changes, the plan counts as unsaved until it's saved or loaded, even after an undo. A load that fails doesn't make it unsaved, and `q` doesn't look at the file. Ctrl-C quits without asking.
+- Saving is refused if someone else has changed the file since it was read. After that refusal, or if the disk fails a save of my changes, the plan counts as unsaved until it's saved or loaded, even after an undo. A saved plan still counts as saved after a load that fails, or after the disk fails a save that had nothing new to write. `q` doesn't look at the file. Ctrl-C quits without asking.
