@@ -3,9 +3,10 @@ import system { FakeDisk }
 import extra/term_ui as ui
 import extra/tui { Frame, Style }
 import ./app { App }
-import ./drills { Drill, Expected, without_barrier }
+import ./drills { Drill }
 import ./model
 import ./plan_file
+import ./slow_rehearsal { Expected, without_barrier }
 import ./view
 import ./yards { name, names }
 
@@ -66,7 +67,7 @@ fn check_details(screen: Screen, drill: Drill, stage: Expected) {
     == stage.jobs.map(job => "Permit {job.permit}: {names(job.parts)}")
   for words, paths in stage.problems {
     row = screen.details.find(words) else panic("each problem is shown")
-    expect paths.is_empty() or drill.routes(paths).has(screen.details[row + 1])
+    expect paths.is_empty() or drill.yard.routes(paths).has(screen.details[row + 1])
   }
 
   labels = drill.yard.labels(stage.open)
@@ -133,7 +134,7 @@ fn check_screens(drill: Drill) {
   for breaker, position in drill.stuck(station) { app.set_stuck(breaker, position) }
 
   var session = ui.Session.new((120, 64))  // Nothing has to wrap or scroll.
-  stages = drill.rehearse()
+  stages = slow_rehearsal.rehearse(drill)
   for at, stage in stages {
     screen = press(edit app, edit session, if at == 0 { "" } else { " " })
     check_verdicts(screen, stages)

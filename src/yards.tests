@@ -129,6 +129,11 @@ pub fn Yard.paths(self, starts: [Size], ends: [Size], blocked: Set<Size>) -> Lis
   @paths_from(starts, blocked).filter(path => ends.has(end(path)))
 }
 
+// Writes each path as the screen does.
+pub fn Yard.routes(self, paths: [List<Size>]) -> List<Text> {
+  paths.map(path => names(path.filter(item => @items[item].role is not :tap), " → "))
+}
+
 // Whether the path leaves a busbar, and later comes back to it.
 pub fn Yard.is_shorted(self, path: [Size]) -> Bool {
   others = Set.of(@parts()).difference(Set.of(@all([:bus])))
@@ -155,6 +160,10 @@ pub fn Yard.without_breakers(self, open: Set<Size>) -> Set<Size> {
 
 // What a ground doesn't count through.
 pub fn Yard.barriers(self) -> List<Size> { @all([:breaker, :transformer, :customer]) }
+
+pub fn Yard.first_barrier(self, path: [Size]) -> Size {
+  path.first_where(item => @barriers().has(item)) else panic("the path has a barrier")
+}
 
 fn Yard.grounded(self, open: Set<Size>) -> Set<Size> {
   held = @reach(:ground, open.union(Set.of(@barriers())))
