@@ -110,7 +110,7 @@ pub fn work_everywhere(seed: u64) -> (Drill, List<Set<Size>>) {
 }
 
 fn count_isolatable(yard: Yard) -> Int {
-  yard.labels(Set.of(yard.all([:isolator, :ground]))).count(label => label == "isolated")
+  yard.labels(Set.of(yard.all([:isolator, :ground]))).count(label => label is :isolated)
 }
 
 pub fn Drill.find_switches(edit self, edit rng: Rng) {
@@ -123,7 +123,7 @@ fn switched_out(edit rng: Rng) -> Drill {
   yard.normally_open.extend(yard.all([:isolator]).filter(_ => rng.chance(0.5)))
   for ground in yard.all([:ground]).filter(_ => rng.chance(0.7)) {
     open = yard.normally_open.filter(each => each != ground)
-    if yard.labels(open)[ground] != "live" { yard.normally_open = open }
+    if yard.labels(open)[ground] is not :live { yard.normally_open = open }
   }
 
   ungrounded = yard.parts().filter(_ => rng.chance(0.3))
@@ -131,8 +131,8 @@ fn switched_out(edit rng: Rng) -> Drill {
 }
 
 fn Drill.ready_parts(self) -> List<Size> {
-  refusals = slow_rehearsal.refusals(self, @yard.parts(), @yard.normally_open)
-  @yard.parts().filter(part => not refusals.any((words, _) => words.contains(name(part))))
+  unready = slow_rehearsal.unready_for_permit(self, @yard.parts(), @yard.normally_open)
+  @yard.parts().filter(part => not unready.has(part))
 }
 
 fn Drill.any_entry(self, edit rng: Rng, ready: [Size]) -> Entry {

@@ -8,7 +8,7 @@ import ./model
 import ./plan_file
 import ./slow_rehearsal { Expected, without_barrier }
 import ./view
-import ./yards { name, names }
+import ./yards { Label, name, names }
 
 with Fs, Disk, FileInfo, FileControl = FakeDisk.new()
 
@@ -72,18 +72,18 @@ fn check_details(screen: Screen, drill: Drill, stage: Expected) {
 
   labels = drill.yard.labels(stage.open)
   equipment = drill.yard.all([:line]) + drill.yard.all([:transformer]) + drill.yard.all([:bus])
-  for label in ["dead", "isolated", "grounded, not isolated", "isolated and grounded"] {
-    expect screen.after("Now {label}").join(";")
+  for label in Label.all.filter(each => each is not :live) {
+    expect screen.after("Now {label.words}").join(";")
       == names(equipment.filter(item => labels[item] == label))
   }
 }
 
-table color_of(label: Str) -> tui.Color {
-  "live"                   => :red
-  "isolated"               => :cyan
-  "grounded, not isolated" => :yellow
-  "isolated and grounded"  => :green
-  else                     => :usual
+table color_of(label: Label) -> tui.Color {
+  :live                  => :red
+  :dead                  => :usual
+  :isolated              => :cyan
+  :grounded              => :yellow
+  :isolated_and_grounded => :green
 }
 
 fn check_diagram(screen: Screen, drill: Drill, stage: Expected) {

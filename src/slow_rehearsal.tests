@@ -98,8 +98,9 @@ pub fn follow(drill: Drill, entry: Entry, before: Expected, number: Int) -> Expe
     :issue(job) if in_force.has(job.permit) =>
       stage.problems["{job.permit} is already in force."] = []
     :issue(job) => {
-      stage.problems = refusals(drill, job.parts, stage.open)
-      if stage.problems.is_empty() { stage.jobs.push(job) }
+      unready = unready_for_permit(drill, job.parts, stage.open)
+      stage.problems = describe_unready(unready, prefix: "REFUSED: ")
+      if unready.is_empty() { stage.jobs.push(job) }
     }
     :cancel(permit) if in_force.find(permit) is some(at) => _ = stage.jobs.remove(at)
     :cancel(permit) => stage.problems["{permit} isn't in force."] = []
@@ -142,22 +143,16 @@ fn Move.applied_to(self, open: Set<Size>) -> Set<Size> {
   if @opens { open.union(Set.of([@switch])) } else { open.filter(each => each != @switch) }
 }
 
-fn Drill.needs_ground(self, part: Size) -> Bool { @worksites.get(part) else true }
-
-pub fn refusals(drill: Drill, parts: [Size], open: Set<Size>) -> Problems {
-  reasons = drill.unready(Map.of(parts, part => (part, drill.needs_ground(part))), open)
-  Map.of_pairs(reasons.map((words, paths) => ("REFUSED: {words}", paths)))
-}
-
 fn Drill.objection(self, step: Move, open: Set<Size>, jobs: [Job]) -> (Text, List<List<Size>>)? {
   after = step.applied_to(open)
   for job in jobs {
     for part in job.parts {
       needs = "STOPPED: permit {job.permit} needs {name(part)}"
       if part == step.switch { return ("{needs} left as it is.", []) }
-      for words, paths in refusals(self, [part], after) {
-        if words.contains("isolated") { return ("{needs} isolated.", paths) }
-        return ("{needs} grounded.", @cut_grounds(part, open, after))
+      reason = unready_for_permit(self, [part], after).get(part) else continue
+      return match reason {
+        :not_isolated(paths) => ("{needs} isolated.", paths)
+        :not_grounded(_) => ("{needs} grounded.", @cut_grounds(part, open, after))
       }
     }
   }
@@ -170,7 +165,7 @@ fn Drill.cut_grounds(self, part: Size, open: Set<Size>, after: Set<Size>) -> Lis
   labels = @yard.labels(after)
   blocked = open.union(Set.of(@yard.barriers())).filter(item => item != part)
   @yard.paths([part], @yard.all([:ground]), blocked)
-    .filter(path => path.size > 1 and labels[path[1]] == "isolated")
+    .filter(path => path.size > 1 and labels[path[1]] is :isolated)
 }
 
 fn Drill.feeds(self, ends: [Size], open: Set<Size>) -> List<List<Size>> {
@@ -200,7 +195,7 @@ fn Drill.exposures(self, item: Size, open: Set<Size>) -> List<List<Size>> {
 
 pub fn work_problems(drill: Drill, open: Set<Size>, permitted: [Size] = []) -> Problems {
   sites = drill.worksites.filter((part, _) => not permitted.has(part))
-  if not drill.needs_permits { return drill.unready(sites, open) }
+  if not drill.needs_permits { return describe_unready(drill.unready(sites, open)) }
   var problems: Problems = Map()
   for part, _ in sites {
     problems["No permit was issued for the work on {name(part)}."] = []
@@ -209,8 +204,18 @@ pub fn work_problems(drill: Drill, open: Set<Size>, permitted: [Size] = []) -> P
   problems
 }
 
-fn Drill.unready(self, sites: Map<Size, Bool>, open: Set<Size>) -> Problems {
-  var problems: Problems = Map()
+// Why a part isn't ready for work.
+pub type Unready =
+  | not_isolated(from_sources: List<List<Size>>)
+  | not_grounded(to_grounds: List<List<Size>>)  // those grounds don't count
+
+pub fn unready_for_permit(drill: Drill, parts: [Size], open: Set<Size>) -> Map<Size, Unready> {
+  // A part with no rule for work needs a ground.
+  drill.unready(Map.of(parts, part => (part, drill.worksites.get(part) else true)), open)
+}
+
+fn Drill.unready(self, sites: Map<Size, Bool>, open: Set<Size>) -> Map<Size, Unready> {
+  var reasons = Map<Size, Unready>()
   labels = @yard.labels(open)
   for part, needs_ground in sites {
     item = @yard.items[part]
@@ -222,13 +227,26 @@ fn Drill.unready(self, sites: Map<Size, Bool>, open: Set<Size>) -> Problems {
 
     paths = sides.flat_map(side => @exposures(side, open))
     if not paths.is_empty() {
-      problems["{name(part)} isn't isolated for the work."] = paths
-    } else if needs_ground and sides.any(side => labels[side] != "isolated and grounded") {
+      reasons[part] = :not_isolated(paths)
+    } else if needs_ground and sides.any(side => labels[side] is not :isolated_and_grounded) {
       if item.role is :transformer | :customer { sides = item.wired_to }
-      ungrounded = sides.filter(side => labels[side] != "isolated and grounded")
-      beyond = @yard.paths(ungrounded, @yard.all([:ground]), open)
-      reason = if beyond.is_empty() { "." } else { ": a ground doesn't count through …" }
-      problems["{name(part)} isn't grounded for the work{reason}"] = beyond
+      ungrounded = sides.filter(side => labels[side] is not :isolated_and_grounded)
+      reasons[part] = :not_grounded(@yard.paths(ungrounded, @yard.all([:ground]), open))
+    }
+  }
+
+  reasons
+}
+
+fn describe_unready(reasons: Map<Size, Unready>, prefix: Str = "") -> Problems {
+  var problems: Problems = Map()
+  for part, reason in reasons {
+    match reason {
+      :not_isolated(paths) => problems["{prefix}{name(part)} isn't isolated for the work."] = paths
+      :not_grounded(paths) => {
+        ending = if paths.is_empty() { "." } else { ": a ground doesn't count through …" }
+        problems["{prefix}{name(part)} isn't grounded for the work{ending}"] = paths
+      }
     }
   }
 

@@ -7,6 +7,14 @@ import ./survey
 
 pub type Role = source | customer | line | transformer | bus | breaker | isolator | ground | tap
 
+pub table Label         | words: Str {
+  live                  | "live"
+  dead                  | "dead"
+  isolated              | "isolated"
+  grounded              | "grounded, not isolated"
+  isolated_and_grounded | "isolated and grounded"
+}
+
 pub data Item { role: Role, wired_to: List<Size> = [] }
 
 pub data Yard { items: List<Item> = [], picture: List<Text> = [], normally_open: Set<Size> = Set() }
@@ -172,15 +180,15 @@ fn Yard.grounded(self, open: Set<Size>) -> Set<Size> {
 }
 
 // Returns what each item should be labeled.
-pub fn Yard.labels(self, open: Set<Size>) -> List<Text> {
+pub fn Yard.labels(self, open: Set<Size>) -> List<Label> {
   (live, grounded) = (@reach(:source, open), @grounded(open))
   exposed = @reach(:source, @without_breakers(open))
-  List<Text>.filled_by(@items.size, item => match (exposed.has(item), grounded.has(item)) {
-    _ if live.has(item) => "live"
-    (true, false) => "dead"
-    (true, true) => "grounded, not isolated"
-    (false, false) => "isolated"
-    (false, true) => "isolated and grounded"
+  List<Label>.filled_by(@items.size, item => match (exposed.has(item), grounded.has(item)) {
+    _ if live.has(item) => :live
+    (true, false) => :dead
+    (true, true) => :grounded
+    (false, false) => :isolated
+    (false, true) => :isolated_and_grounded
   })
 }
 
@@ -208,7 +216,7 @@ test "a substation that's drawn and read back conducts as it was built to" (seed
   for item in yard.parts() {
     part = id(station, name(item))
     expect station.circuit.kind(part).name == yard.items[item].role.name
-    expect found[part].label == labels[item]
+    expect found[part].label == labels[item].words
   }
 }
 
