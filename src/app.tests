@@ -94,7 +94,7 @@ test "no mix of moving, undoing, saving and loading loses a line" (draft: Draft,
   lines = lines_of(draft)
   var paper = Paper { lines, on_disk: lines, last_seen: lines }
   io.save("a.plan", contents(lines))
-  var app = App(riverside(), plan_file.load("a.plan", riverside()))
+  var app = App(riverside(:no_rules), plan_file.load("a.plan", riverside(:no_rules)))
   for action in actions {
     match action {
       :earlier(choice) => move_in_both(edit app, edit paper, choice, :earlier)
@@ -133,7 +133,7 @@ test "no mix of moving, undoing, saving and loading loses a line" (draft: Draft,
 test "wherever a save fails, the app doesn't take it as saved, and the next one works" {
   run_as_written()
   io.save("a.plan", "open F1\nopen F2\nopen F3\n")
-  var app = App(riverside(), plan_file.load("a.plan", riverside()))
+  var app = App(riverside(:no_rules), plan_file.load("a.plan", riverside(:no_rules)))
   app.select(1)
   app.move_step(:later)
   Fs.failing_changes = [each(0..10)]

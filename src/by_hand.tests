@@ -1,6 +1,5 @@
 // Checks whole rehearsals against a slow copy of the Riverside model, whose wiring and rules are
 // written out by hand here and share no code with the program.
-import ./model
 import ./plan
 import ./rehearsal
 import ./samples { id }
@@ -46,7 +45,7 @@ test "any plan is rehearsed as it would be by hand" (
   steps: [(Switch, Bool); 12],
   is_cb2_stuck: Bool,
 ) {
-  station = model.read(samples.riverside_text)
+  station = samples.riverside(:own_rules)
   lines = steps.map(
     ((switch, opens)) => "{if opens { "open" } else { "close" }} {switch.name.upper_ascii()}"
   )

@@ -9,13 +9,13 @@ fn current(station: Model, name: Str, toggled: Str) -> Text? {
 }
 
 test "a switch that feeds a customer carries current, until a breaker stops it" {
-  expect current(riverside(), "D2", "F1") == "North L1 D1 CB1 T1 CB2 D2 BusA F2 School"
-  expect current(riverside(), "D2", each("CB2", "CB1", "F1 F2", "TIE CB2")) is none
+  expect current(riverside(:no_rules), "D2", "F1") == "North L1 D1 CB1 T1 CB2 D2 BusA F2 School"
+  expect current(riverside(:no_rules), "D2", each("CB2", "CB1", "F1 F2", "TIE CB2")) is none
 }
 
 test "feeds in parallel both carry current" {
-  expect current(riverside(), "D2", "TIE") is not none
-  expect current(riverside(), "D2", "TIE F1 F2 F3 F4")
+  expect current(riverside(:no_rules), "D2", "TIE") is not none
+  expect current(riverside(:no_rules), "D2", "TIE F1 F2 F3 F4")
     == "North L1 D1 CB1 T1 CB2 D2 BusA D5 TIE D6 BusB D4 CB4 T2 CB3 D3 L2 South"
 }
 

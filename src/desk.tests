@@ -11,7 +11,7 @@ import ./view
 pub data Desk { app: App, session: ui.Session }
 
 // The steps may be separated by semicolons. They're written to a.plan.
-pub fn Desk.new(steps: Str, model_text: Str = samples.riverside_text) -> Desk {
+pub fn Desk.new(steps: Str, model_text: Str = samples.riverside_text(:own_rules)) -> Desk {
   station = model.read(model_text)
   io.save("a.plan", steps.replace(";", "\n"))
   Desk { app: App(station, plan_file.load("a.plan", station)), session: ui.Session.new((80, 24)) }

@@ -1,7 +1,7 @@
 import ./samples { switched }
 
 fn painted(toggled: Str) -> Frame {
-  station = samples.riverside()
+  station = samples.riverside(:no_rules)
   positions = switched(station, toggled)
   var frame = Frame.new((80, 7))
   paint(edit frame, station, Scene {

@@ -6,7 +6,7 @@ import ./samples
 
 fn disk_with_files() -> FakeDisk {
   var disk = FakeDisk.new()
-  disk.files["yard.model"] = copy samples.riverside_text.bytes
+  disk.files["yard.model"] = copy samples.riverside_text(:own_rules).bytes
   disk.files["outage.plan"] = copy samples.outage_text.bytes
   disk
 }

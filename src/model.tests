@@ -6,7 +6,7 @@ fn refusal(text: Str) -> Text {
 }
 
 test "the sample has its title, its parts and its open switches" {
-  station = samples.riverside()
+  station = samples.riverside(:no_rules)
   expect station.title == "Riverside 66/11 kV"
   expect station.circuit.kind(id(station, "D5")) is :isolator
   expect station.circuit.parts[id(station, "BusA")].neighbors.size == 3
@@ -14,7 +14,7 @@ test "the sample has its title, its parts and its open switches" {
 }
 
 test "every wire leads both ways" {
-  parts = samples.riverside().circuit.parts
+  parts = samples.riverside(:no_rules).circuit.parts
   for at, part in parts {
     expect part.neighbors.all(next => parts[next].neighbors.has(at))
   }
@@ -88,7 +88,7 @@ test "every other refusal comes before that of a part with no source" {
 }
 
 test "a damaged model is read or refused" (at: u16, typed: Text) {
-  text = samples.riverside_text
+  text = samples.riverside_text(:own_rules)
   cut = at % text.size
   _ = refusal("{text[..cut]}{typed}{text[cut + 1..]}")
 }

@@ -3,13 +3,13 @@ import ./circuit { Part }
 import ./samples { id, names }
 
 test "the path to a customer comes from the nearest source" {
-  station = samples.riverside()
+  station = samples.riverside(:no_rules)
   path = find(station.circuit, Set(), :kind(:source), :part(id(station, "Mill"))) else []
   expect names(station, path) == "South L2 D3 CB3 T2 CB4 D4 BusB F3 Mill"
 }
 
 test "an open switch ends a path" {
-  station = samples.riverside()
+  station = samples.riverside(:no_rules)
   (north, south) = (id(station, "North"), id(station, "South"))
   expect find(station.circuit, station.normal.open, :part(north), :part(south)) is none
   expect find(station.circuit, station.normal.open, :kind(:source), :kind(:ground)) is none

@@ -1,13 +1,13 @@
 import ./samples { riverside }
 
 fn completed(text: Str) -> Text {
-  plan = read(riverside(), text) catch e { return e.describe() }
-  plan.with_return(riverside()).lines.map(line => line.text).join("\n")
+  plan = read(riverside(:no_rules), text) catch e { return e.describe() }
+  plan.with_return(riverside(:no_rules)).lines.map(line => line.text).join("\n")
 }
 
 test "a line is a step, the divider or a remark" {
-  step = Step { switch: samples.id(riverside(), "TIE"), to: :closed }
-  plan = read(riverside(), "# why\n  close TIE # how\n\nreturn\n")
+  step = Step { switch: samples.id(riverside(:no_rules), "TIE"), to: :closed }
+  plan = read(riverside(:no_rules), "# why\n  close TIE # how\n\nreturn\n")
   expect plan.lines.map(line => line.content) == [:remark, :step(:move(step)), :remark, :divider]
 }
 
@@ -57,8 +57,8 @@ test "a permit's name is any word" {
 }
 
 fn moved(text: Str, line: Size, way: Way) -> Text? {
-  var plan = read(riverside(), text.replace(";", "\n"))
-  if not plan.move_step(riverside(), line, way) { return none }
+  var plan = read(riverside(:no_rules), text.replace(";", "\n"))
+  if not plan.move_step(riverside(:no_rules), line, way) { return none }
   plan.lines.map(each => each.text).join(";")
 }
 
@@ -78,8 +78,8 @@ test "a step can't hide in a comment, behind a carriage return" {
 }
 
 test "a found line names switches of any kind, and may follow remarks and other found lines" {
-  ids = ["G1", "CB1", "D1", "TIE"].map(name => samples.id(riverside(), name))
-  plan = read(riverside(), "# why\nfound open G1 CB1 D1 # how\n\n  found closed TIE")
+  ids = ["G1", "CB1", "D1", "TIE"].map(name => samples.id(riverside(:no_rules), name))
+  plan = read(riverside(:no_rules), "# why\nfound open G1 CB1 D1 # how\n\n  found closed TIE")
   expect plan.lines.map(line => line.content)
     == [:remark, :found(:open, ids[..3]), :remark, :found(:closed, ids[3..])]
 }

@@ -8,9 +8,9 @@ with Fs, Disk, FileInfo, FileControl = FakeDisk.new()
 // Loads a plan, and returns it with its first step moved down.
 fn reordered(text: Str) -> (PlanFile, Plan) {
   io.save("a.plan", text)
-  file = load("a.plan", riverside())
+  file = load("a.plan", riverside(:no_rules))
   var revised = file.plan
-  expect revised.move_step(riverside(), 0, :later)
+  expect revised.move_step(riverside(:no_rules), 0, :later)
   (file, revised)
 }
 
@@ -46,7 +46,7 @@ test "when several trainees save at once, one succeeds and the others are told" 
   simulate(only: [], () => {
     outcomes = tasks.map(texts, text => {
       var own = copy file
-      own.save(plan.read(riverside(), text)) catch :changed { return false }
+      own.save(plan.read(riverside(:no_rules), text)) catch :changed { return false }
       true
     })
 

@@ -2,11 +2,11 @@ import ./model
 import ./samples { report }
 
 fn under(rule: Str, steps: Str) -> Text {
-  report(samples.riverside("rule {rule}"), steps) catch e { e.describe() }
+  report(samples.riverside(:only("rule {rule}")), steps) catch e { e.describe() }
 }
 
 test "the sample plans keep their instructors' rules" {
-  expect report(model.read(samples.riverside_text), samples.outage_text) == ""
+  expect report(samples.riverside(:own_rules), samples.outage_text) == ""
   expect report(samples.hilltop(), samples.transfer_text) == ""
 }
 

@@ -5,7 +5,7 @@ import ./plan
 import ./rehearsal
 import ./switching { Stuck }
 
-pub const riverside_text: Str = embed "../examples/riverside.model"
+const riverside_file: Str = embed "../examples/riverside.model"
 pub const outage_text: Str = embed "../examples/t1-outage.plan"
 pub const transfer_text: Str = embed "../examples/main-bus.plan"
 pub const mistakes_text: Str = embed "../examples/t1-mistakes.plan"
@@ -16,9 +16,14 @@ const hilltop_text: Str = embed "../examples/hilltop.model"
 // The steps that isolate and ground T1.
 pub const t1_out = "close TIE; open CB2; open CB1; open D2; open D1; close G1; close G2"
 
-// How those steps leave the switches, and the return from there.
+// How those steps leave the switches.
 pub const t1_found = "found closed TIE G1 G2;found open CB1 CB2 D1 D2"
-pub const t1_back = "return;open G2;open G1;close D1;close D2;close CB1;close CB2;open TIE"
+
+// The steps that put T1 on load again. They leave the tie closed.
+pub const t1_in = "open G2;open G1;close D1;close D2;close CB1;close CB2"
+
+// The whole return to service, with its `return` line.
+pub const t1_return: Text = "return;{t1_in};open TIE"
 
 pub const malformed_permits: List<Text> = [
   "issue P1", "issue P1 on", "issue P1 on T9", "issue P1 on T1 T1", "cancel", "cancel P1 P2",
@@ -37,13 +42,19 @@ pub const mistaken_founds: List<Text> = [
   "return\nfound open CB1",
 ]
 
-// The Riverside model, with these lines in place of its own rules.
-pub fn riverside(rules: Str = "") -> Model { model.read(riverside_with(rules)) }
+// Which rules a test gives Riverside. A text holds whole lines of a model.
+pub type RuleChoice = own_rules | own_rules_and(Text) | no_rules | only(Text)
 
-pub fn riverside_with(rules: Str) -> Text { rules + "\n" + riverside_text.replace("\nrule", "\n#") }
+pub fn riverside(rules: RuleChoice) -> Model { model.read(riverside_text(rules)) }
 
-// The Riverside model's text, with these lines as well as its own rules.
-pub fn riverside_plus(rules: Str) -> Text { rules + "\n" + riverside_text }
+pub fn riverside_text(rules: RuleChoice) -> Text {
+  match rules {
+    :own_rules => riverside_file
+    :own_rules_and(lines) => "{lines}\n{riverside_file}"
+    :no_rules => riverside_file.replace("\nrule", "\n#")
+    :only(lines) => "{lines}\n{riverside_text(:no_rules)}"
+  }
+}
 
 pub fn hilltop() -> Model { model.read(hilltop_text) }
 

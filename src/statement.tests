@@ -21,9 +21,9 @@ test "however its lines end, a file is refused or none of its steps or rules is 
   text = endings.map(ending => "{line}{comment}{ending.text}").join("") + line
   count = {
     if is_plan {
-      plan.read(riverside(), text).lines.size
+      plan.read(riverside(:no_rules), text).lines.size
     } else {
-      riverside(text).rules.written.size
+      riverside(:only(text)).rules.written.size
     }
   } catch _ {
     expect endings.any(ending => ending is not (:lf | :cr_lf))

@@ -1,7 +1,7 @@
 import ./samples { id, switched }
 
 fn condition_of(name: Str, toggled: Str) -> Condition {
-  station = samples.riverside()
+  station = samples.riverside(:no_rules)
   conditions(station.circuit, switched(station, toggled))[id(station, name)]
 }
 

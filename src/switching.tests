@@ -2,7 +2,7 @@ import ./samples { id, names, switched }
 
 // Returns the path that stops the switch from closing.
 fn closing(name: Str, toggled: Str) -> Text? {
-  station = samples.riverside()
+  station = samples.riverside(:no_rules)
   var positions = switched(station, toggled)
   step = Step { switch: id(station, name), to: :closed }
   :stopped(path) = carry_out(station.circuit, edit positions, Map(), step) else return none
@@ -22,7 +22,7 @@ test "energizing something that's grounded is stopped" {
 test "something that's dead can be grounded" { expect closing("G1", "CB1") is none }
 
 test "a breaker that's stuck open can open, but can't close again" {
-  station = samples.riverside()
+  station = samples.riverside(:no_rules)
   step = Step { switch: id(station, "CB1"), to: :open }
   stuck = Map.of_pairs([(step.switch, Position.open)])
   var positions = copy station.normal

@@ -1,7 +1,7 @@
 import io
 import system { FakeDisk }
 import ./desk { Desk }
-import ./samples { t1_back, t1_found, t1_out }
+import ./samples { t1_return, t1_found, t1_out }
 
 with Fs, Disk, FileInfo, FileControl = FakeDisk.new()
 
@@ -38,7 +38,7 @@ test "customers are named when they lose supply, and until it's restored" {
 }
 
 test "a step that cuts a customer off is marked, even in a plan that passes" {
-  var desk = Desk("open F3", samples.riverside_text.replace("\nrule", "\n#"))
+  var desk = Desk("open F3", samples.riverside_text(:no_rules))
   screen = desk.press("")
   expect screen.contains("! 1. open F3") and screen.contains("✓ 2. close F3")
   expect screen.contains("The plan passes")
@@ -87,7 +87,7 @@ test "a ground doesn't count through a closed breaker, even one that's stuck" {
   (ground, path) = each(("G2", "BusA → D2 → CB2 → G2"), ("G1", "BusA → D2 → CB2 → T1 → G1"))
   var desk = Desk(
     "open CB1; open D1; open D5; close {ground}",
-    samples.riverside_with("rule isolate and ground BusA for work"),
+    samples.riverside_text(:only("rule isolate and ground BusA for work")),
   )
   if each(false, true) {
     desk.app.set_stuck(samples.id(desk.app.model.value, "CB2"), :closed)
@@ -401,7 +401,7 @@ test "a permit that's moved ahead of its ground is refused, until that's undone"
 test "a covered breaker still shows its position, and whether it's stuck" {
   var desk = Desk(
     "{t1_out}; issue P1 on T1 CB1; close CB1",
-    samples.riverside_plus("rule isolate CB1 for work"),
+    samples.riverside_text(:own_rules_and("rule isolate CB1 for work")),
   )
   var screen = desk.press("n")
   expect screen.contains("✗ 2 problems") and screen.contains("Permit P1: T1, CB1")
@@ -432,7 +432,7 @@ test "the sample with two crews passes, until a ground comes off before the seco
 }
 
 test "the first row shows the switches as they were found" {
-  var desk = Desk(each(samples.as_found_text, "{t1_found};{t1_back}"))
+  var desk = Desk(each(samples.as_found_text, "{t1_found};{t1_return}"))
   screen = desk.press("")
   rows = screen.lines().filter(row => row.starts_with("│✓"))
   for at, title in ["As found", "Work, then return", "1. open G2"] {
@@ -494,17 +494,17 @@ test "switches that were all found normal are in normal service" {
 
 test "found lines stay at the top, and are saved as they were written" {
   top = "{t1_found}  # from the night shift"
-  var desk = Desk("{top};issue P1 on T1;cancel P1;{t1_back};")
+  var desk = Desk("{top};issue P1 on T1;cancel P1;{t1_return};")
   screen = desk.press("j")
   expect screen.contains("The plan passes") and screen.contains("╭ 1. issue P1 on T1 ")
   expect desk.press("[") == screen and desk.app.is_saved()
   expect desk.press("]w").contains("Saved.")
-  expect io.read_text("a.plan") == "{top};cancel P1;issue P1 on T1;{t1_back};".replace(";", "\n")
+  expect io.read_text("a.plan") == "{top};cancel P1;issue P1 on T1;{t1_return};".replace(";", "\n")
 }
 
 test "undo brings back the found lines that a load took away" {
-  var desk = Desk("{t1_found};{t1_back}")
-  io.save("a.plan", t1_back.replace(";", "\n"))
+  var desk = Desk("{t1_found};{t1_return}")
+  io.save("a.plan", t1_return.replace(";", "\n"))
   var screen = desk.press("l")
   expect screen.contains("✓ Normal service") and screen.contains("✗ 9 problems")
   screen = desk.press("u")
