@@ -8,6 +8,11 @@ import ./plan_file
 import ./samples
 import ./view
 
+// What a terminal sends for these keys.
+pub const escape = "\x1b"
+pub const down = "\x1b[B"
+pub const end = "\x1b[F"
+
 pub data Desk { app: App, session: ui.Session }
 
 // The steps may be separated by semicolons. They're written to a.plan.
@@ -25,4 +30,10 @@ pub fn Desk.frame(edit self) -> Frame {
 pub fn Desk.press(edit self, typed: Str) -> ignorable Text {
   @session.send_keys(typed)
   @frame().text()
+}
+
+pub fn Desk.highlighted(edit self) -> Text { ui.highlighted_text(@frame()).trim() }
+
+pub fn Desk.stick_closed(edit self, breaker: Str) {
+  @app.set_stuck(samples.id(@app.model.value, breaker), :closed)
 }

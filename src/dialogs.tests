@@ -1,14 +1,12 @@
 import io
 import random
 import system { FakeDisk }
-import ./desk { Desk }
+import ./desk { Desk, down, escape }
 import ./samples
 import ./yards { pick }
 
 with Fs, Disk, FileInfo, FileControl = FakeDisk.new()
 
-const escape = "\x1b"
-const down = "\x1b[B"
 const load_question = "Your changes to the plan aren't saved. Load the file anyway?"
 const replace_question = "You undid a load. Replace the plan in the file?"
 
@@ -125,8 +123,6 @@ test "it stays unsaved through an undo, and a load that fails" {
 }
 
 const riverside_breakers: List<Text> = ["F1", "CB1", "CB2", "F2", "TIE", "CB3", "CB4", "F3", "F4"]
-
-fn Desk.highlighted(edit self) -> Text { ui.highlighted_text(@frame()).trim() }
 
 test "in a short window, each breaker is in view as it's chosen, and so are the keys" {
   var desk = Desk(samples.outage_text)

@@ -1,13 +1,9 @@
 // Steps through random exercises, and compares each screen with the rehearsal by hand.
 import system { FakeDisk }
-import extra/term_ui as ui
 import extra/tui { Frame, Style }
-import ./app { App }
+import ./desk { Desk }
 import ./drills { Drill }
-import ./model
-import ./plan_file
 import ./slow_rehearsal { Expected, without_barrier }
-import ./view
 import ./yards { Label, name, names }
 
 with Fs, Disk, FileInfo, FileControl = FakeDisk.new()
@@ -15,9 +11,7 @@ with Fs, Disk, FileInfo, FileControl = FakeDisk.new()
 // What can be read on the screen, a row at a time.
 data Screen { frame: Frame, heading: Text, steps: List<Text> = [], details: List<Text> = [] }
 
-fn press(edit app: App, edit session: ui.Session, typed: Str) -> Screen {
-  session.send_keys(typed)
-  frame = session.render((edit provider) => with ui.View = edit provider { view.show(edit app) })
+fn Screen.new(take frame: Frame) -> Screen {
   text = frame.text()
   rows = text.lines()
   var screen = Screen { frame, heading: rows[0].trim() }
@@ -128,17 +122,18 @@ test "so does every screen of an exercise that starts as found" (seed: u64) {
 }
 
 fn check_screens(drill: Drill) {
-  station = model.read(drill.model_text())
-  Fs.files["a.plan"] = drill.plan_text().into_bytes()
-  var app = App(station, plan_file.load("a.plan", station))
-  for breaker, position in drill.stuck(station) { app.set_stuck(breaker, position) }
+  var desk = Desk(drill.plan_text(), drill.model_text())
+  desk.session.resize((120, 64))  // Nothing has to wrap or scroll.
+  for breaker, position in drill.stuck(desk.app.model.value) {
+    desk.app.set_stuck(breaker, position)
+  }
 
-  var session = ui.Session.new((120, 64))  // Nothing has to wrap or scroll.
   stages = slow_rehearsal.rehearse(drill)
-  for at, stage in stages {
-    screen = press(edit app, edit session, if at == 0 { "" } else { " " })
+  for stage in stages {
+    screen = Screen(desk.frame())
     check_verdicts(screen, stages)
     check_details(screen, drill, stage)
     check_diagram(screen, drill, stage)
+    desk.session.send_keys(" ")
   }
 }

@@ -1,6 +1,6 @@
 import io
 import system { FakeDisk }
-import ./desk { Desk }
+import ./desk { Desk, down, end }
 import ./samples { t1_return, t1_found, t1_out }
 
 with Fs, Disk, FileInfo, FileControl = FakeDisk.new()
@@ -9,11 +9,11 @@ test "each step redraws the diagram, and says what's out of service" {
   var desk = Desk(samples.outage_text)
   expect desk.press("k").contains("□ TIE")
   expect desk.press(" ").contains("■ TIE")
-  expect desk.press("\x1b[B").contains("# and now all of it")
+  expect desk.press(down).contains("# and now all of it")
   expect desk.press("j").contains("Now dead: T1")
   expect desk.press("jj").contains("Now isolated: T1")
   expect desk.press("r").contains("Now isolated and grounded: T1")
-  expect desk.press("\x1b[Fj").contains("The plan passes") and desk.app.stage().point is :finish
+  expect desk.press("{end}j").contains("The plan passes") and desk.app.stage().point is :finish
 }
 
 test "a stopped step shows its path, in words and on the diagram" {
@@ -21,7 +21,7 @@ test "a stopped step shows its path, in words and on the diagram" {
   screen = desk.press("n")
   expect screen.contains("STOPPED") and screen.contains("North → L1 → D1 → CB1 → G1")
   expect screen.contains("✗ 3 problems")  // T1 isn't ready for work, and G1 can't be opened again.
-  highlighted = ui.highlighted_text(desk.frame())
+  highlighted = desk.highlighted()
   expect highlighted.contains("(North)━[L1]━● D1━■ CB1━┳") and highlighted.contains("▽ G1")
   expect not highlighted.contains("T1")
 }
@@ -66,7 +66,7 @@ test "a ground on one side of a transformer leaves it and its other side ungroun
   expect screen.contains("CB1═╦═[T1]┄┬┄□ CB2")
   expect screen.contains("T1 isn't grounded for the work: a ground doesn't count through T1.")
   expect screen.contains("│T1 → G1  ")
-  highlighted = ui.highlighted_text(desk.frame())
+  highlighted = desk.highlighted()
   expect highlighted.contains("╦═[T1]┄") and highlighted.contains("▼ G1")
 }
 
@@ -89,9 +89,7 @@ test "a ground doesn't count through a closed breaker, even one that's stuck" {
     "open CB1; open D1; open D5; close {ground}",
     samples.riverside_text(:only("rule isolate and ground BusA for work")),
   )
-  if each(false, true) {
-    desk.app.set_stuck(samples.id(desk.app.model.value, "CB2"), :closed)
-  }
+  if each(false, true) { desk.stick_closed("CB2") }
 
   screen = desk.at_work()
   expect screen.contains("✗ 1 problem") and screen.contains("Now isolated: T1, BusA")
@@ -153,7 +151,7 @@ test "p traces each of a step's paths in turn" {
   var desk = Desk("open CB2")
   for (typed, customer) in [("j", "Hospital"), ("p", "School"), ("p", "Hospital")] {
     desk.press(typed)
-    expect ui.highlighted_text(desk.frame()).contains(customer)
+    expect desk.highlighted().contains(customer)
   }
 }
 
@@ -185,7 +183,7 @@ test "a stuck breaker spoils a good plan, until it's freed" {
 
 test "a breaker can stick on the way back into service" {
   var desk = Desk(samples.outage_text)
-  desk.press("s\x1b[Bo")
+  desk.press("s{down}o")
   expect desk.press("r").contains("Now isolated and grounded: T1")
   expect desk.press("n").contains("CB1 is stuck, and didn't close.")
 }
@@ -205,9 +203,7 @@ fn Desk.heading(edit self, columns: Size) -> Text {
 
 test "a long list of stuck breakers doesn't cut the verdict short" {
   var desk = Desk(samples.outage_text)
-  for name in ["F1", "CB1", "CB2", "F2", "TIE"] {
-    desk.app.set_stuck(samples.id(desk.app.model.value, name), :closed)
-  }
+  for name in ["F1", "CB1", "CB2", "F2", "TIE"] { desk.stick_closed(name) }
 
   expect desk.heading(each(44, 30)).ends_with("✗ 11 problems")
 }
@@ -231,9 +227,7 @@ test "the verdict is whole at 30 columns or more, whatever else the heading hold
   // Each step is a problem, since the breaker is already closed.
   var desk = Desk("close {names[0]};".repeat(problems) + "return", model_text)
   for at, name in names {
-    if is_stuck[at] {
-      desk.app.set_stuck(samples.id(desk.app.model.value, name), :closed)
-    }
+    if is_stuck[at] { desk.stick_closed(name) }
   }
 
   expected = match problems {
@@ -270,7 +264,7 @@ test "quitting asks about a new order, and saves it only if that's chosen" {
 test "a plan that's also edited elsewhere loses neither version" {
   var desk = Desk("open F1;open F2")
   io.save("a.plan", "open F3")
-  expect desk.press("j]\x1b[Fqw").contains("Not saved") and not desk.session.has_quit()
+  expect desk.press("j]{end}qw").contains("Not saved") and not desk.session.has_quit()
   expect not desk.press("k").contains("Not saved")
   expect desk.press("ld").contains("1. open F3")
   expect desk.press("uwy").contains("Saved.") and io.read_text("a.plan") == "open F2\nopen F1\n"
