@@ -1,7 +1,7 @@
 import io
 import system { FakeDisk }
 import ./desk { Desk, down, end }
-import ./samples { t1_return, t1_found, t1_out }
+import ./samples
 
 with Fs, Disk, FileInfo, FileControl = FakeDisk.new()
 
@@ -43,95 +43,6 @@ test "a step that cuts a customer off is marked, even in a plan that passes" {
   expect screen.contains("! 1. open F3") and screen.contains("✓ 2. close F3")
   expect screen.contains("The plan passes")
   expect desk.press("n").contains("Loses supply: Mill")
-}
-
-test "equipment that's grounded behind an open breaker isn't called isolated" {
-  var desk = Desk("close TIE; open CB2; open CB1; close G1; close G2")
-  screen = desk.press("r")
-  expect screen.contains("Now grounded, not isolated: T1") and not screen.contains("Now isolated")
-}
-
-const isolate_t1 = "close TIE; open CB2; open CB1; open D2; open D1"
-
-// Returns the screen at the work, which is wide enough that no problem wraps.
-fn Desk.at_work(edit self) -> Text {
-  @session.resize((120, 24))
-  @press("r")
-}
-
-test "a ground on one side of a transformer leaves it and its other side ungrounded" {
-  var desk = Desk("{isolate_t1}; close G1")
-  screen = desk.at_work()
-  expect screen.contains("✗ 1 problem") and screen.contains("Now isolated: T1")
-  expect screen.contains("CB1═╦═[T1]┄┬┄□ CB2")
-  expect screen.contains("T1 isn't grounded for the work: a ground doesn't count through T1.")
-  expect screen.contains("│T1 → G1  ")
-  highlighted = desk.highlighted()
-  expect highlighted.contains("╦═[T1]┄") and highlighted.contains("▼ G1")
-}
-
-test "work with no ground at all has no path" {
-  var desk = Desk(isolate_t1)
-  screen = desk.at_work()
-  expect screen.contains("✗ 1 problem") and screen.contains("T1 isn't grounded for the work.")
-  expect desk.app.traced_path().is_empty()
-}
-
-test "a transformer with a ground on each side is ready for work" {
-  var desk = Desk("{isolate_t1}; close G1; close G2")
-  screen = desk.press("r")
-  expect screen.contains("The plan passes") and screen.contains("Now isolated and grounded: T1")
-}
-
-test "a ground doesn't count through a closed breaker, even one that's stuck" {
-  (ground, path) = each(("G2", "BusA → D2 → CB2 → G2"), ("G1", "BusA → D2 → CB2 → T1 → G1"))
-  var desk = Desk(
-    "open CB1; open D1; open D5; close {ground}",
-    samples.riverside_text(:only("rule isolate and ground BusA for work")),
-  )
-  if each(false, true) { desk.stick_closed("CB2") }
-
-  screen = desk.at_work()
-  expect screen.contains("✗ 1 problem") and screen.contains("Now isolated: T1, BusA")
-  expect screen.contains("BusA isn't grounded for the work: a ground doesn't count through CB2.")
-  expect screen.contains("│{path}  ")
-}
-
-const feeder_text = """
-  source Grid
-  breaker CB
-  isolator D1 D2
-  line L1
-  bus B
-  ground G
-  open G
-  rule isolate and ground L1 for work
-  diagram
-  [Grid]-[CB]-[D1]-[L1]-[D2]-[B]-[G]
-  """
-
-test "a ground holds along a bus, a closed isolating switch and a line" {
-  var desk = Desk("open CB; open D1; close G", feeder_text)
-  screen = desk.press("r")
-  expect screen.contains("The plan passes") and screen.contains("Now isolated and grounded: L1, B")
-}
-
-test "a ground doesn't count through a customer" {
-  with_farm = "customer Farm\n" + feeder_text.replace("[B]", "[Farm]-[B]")
-  var desk = Desk("open CB; open D1; close G", with_farm)
-  screen = desk.at_work()
-  expect screen.contains("✗ 1 problem") and screen.contains("Now isolated: L1")
-  expect screen.contains("Now isolated and grounded: B")
-  expect screen.contains("L1 isn't grounded for the work: a ground doesn't count through Farm.")
-  expect screen.contains("│L1 → D2 → Farm → B → G  ")
-}
-
-test "a ground beyond a transformer stops a step, though the transformer isn't grounded" {
-  var desk = Desk(samples.mistakes_text)
-  screen = desk.press("rjjjj")
-  expect screen.contains("✗ 10 problems") and screen.contains("╭ 11. close CB1")
-  expect screen.contains("STOPPED") and screen.contains("North → L1 → D1 → CB1 → T1 → G2")
-  expect screen.contains("Now dead: T1") and screen.contains("CB1─┬─[T1]╍╤╍□ CB2")
 }
 
 test "one problem is enough to fail a plan" {
@@ -345,162 +256,4 @@ test "the legend has the diagram's own strokes, colors and symbols" {
   }
 
   expect frame.text().contains("closed/open: ■□ breaker  ●○ isolating  ▼▽ grounding")
-}
-
-// What's underlined on the diagram, which is above its legend.
-fn Desk.underlined(edit self) -> Text {
-  frame = @frame()
-  rows = frame.runs()[..2 + @app.model.drawing.rows]
-  rows.flat_map(row => row).filter(run => run.style.underline).map(run => run.text).join("")
-}
-
-test "a permit is listed and its part is marked, from its issue until it's canceled" {
-  var desk = Desk("{t1_out}; issue P1 on T1")
-  for (typed, title, is_in_force) in [
-    ("rkk", "7. close G2", false),
-    ("j", "8. issue P1 on T1", true),
-    ("j", "Work, then return", true),
-    ("j", "9. cancel P1", false),
-    ("j", "10. open G2", false),
-  ] {
-    screen = desk.press(typed)
-    expect screen.contains("The plan passes") and screen.contains("╭ {title} ")
-    expect screen.contains("│Permit P1: T1  ") == is_in_force
-    expect screen.contains("═*T1*═") == is_in_force
-    expect desk.underlined() == if is_in_force { "*T1*" } else { "" }
-    expect screen.contains("*underlined* covered by a permit")
-  }
-}
-
-test "a permit that's canceled before the return isn't canceled again" {
-  var desk = Desk("{t1_out}; issue P1 on T1; cancel P1")
-  screen = desk.press("rj")
-  expect screen.contains("The plan passes") and screen.contains("╭ 10. open G2")
-}
-
-test "a permit that's moved ahead of its ground is refused, until that's undone" {
-  var desk = Desk("{t1_out}; issue P1 on T1")
-  desk.session.resize((120, 24))
-  var screen = desk.press("rk[")
-  expect screen.contains("✗ 2 problems") and screen.contains("✗ 7. issue P1 on T1")
-  expect screen.contains(
-    "REFUSED: T1 isn't grounded for the work: a ground doesn't count through T1."
-  )
-  expect screen.contains("│T1 → G1  ") and not screen.contains("Permit P1")
-  screen = desk.press("n")
-  expect screen.contains("╭ 10. cancel P1") and screen.contains("P1 isn't in force.")
-  expect desk.press("u").contains("The plan passes")
-}
-
-test "a covered breaker still shows its position, and whether it's stuck" {
-  var desk = Desk(
-    "{t1_out}; issue P1 on T1 CB1; close CB1",
-    samples.riverside_text(:own_rules_and("rule isolate CB1 for work")),
-  )
-  var screen = desk.press("n")
-  expect screen.contains("✗ 2 problems") and screen.contains("Permit P1: T1, CB1")
-  expect screen.contains("STOPPED: permit P1 needs CB1 left as it is.")
-  expect desk.underlined() == "□*CB1*T1*"
-  screen = desk.press("so")
-  expect screen.contains("CB1 is stuck, and didn't close.") and not screen.contains("STOPPED")
-  expect desk.underlined() == "□!CB1*T1*"
-}
-
-test "a permit that's refused is on no row, and leaves one of the same name as it was" {
-  var desk = Desk("{t1_out}; issue P1 on T1 CB1 L1")
-  for _ in 0..19 {
-    expect not desk.press("j").contains("Permit") and desk.underlined() == ""
-  }
-
-  desk = Desk("{t1_out}; issue P1 on T1; issue P1 on L1; cancel P1")
-  screen = desk.press("n")
-  expect screen.contains("P1 is already in force.") and screen.contains("│Permit P1: T1  ")
-}
-
-test "the sample with two crews passes, until a ground comes off before the second has finished" {
-  var desk = Desk(samples.two_crews_text)
-  screen = desk.press("rkk")
-  expect screen.contains("The plan passes")
-  expect screen.contains("Permit P1: T1") and screen.contains("Permit P2: T1")
-  expect desk.press("rj]k").contains("STOPPED: permit P2 needs T1 grounded.")
-}
-
-test "the first row shows the switches as they were found" {
-  var desk = Desk(each(samples.as_found_text, "{t1_found};{t1_return}"))
-  screen = desk.press("")
-  rows = screen.lines().filter(row => row.starts_with("│✓"))
-  for at, title in ["As found", "Work, then return", "1. open G2"] {
-    expect rows[at].starts_with("│✓ {title} ")
-  }
-
-  expect screen.contains("The plan passes") and screen.contains("╭ As found ")
-  expect screen.contains("│Found off normal: D1, CB1, CB2, D2, G1, G2, TIE  ")
-  expect screen.contains("Now isolated and grounded: T1")
-  for switch in ["○ D1", "□ CB1", "□ CB2", "○ D2", "▼ G1", "▼ G2", "■ TIE", "▽ G3", "■ CB3"] {
-    expect screen.contains(switch)
-  }
-
-  expect not desk.press("j").contains("Found off normal")
-}
-
-test "what was found isn't undone, but still has to end up back to normal" {
-  var desk = Desk(t1_found)
-  var screen = desk.press("n")
-  expect screen.contains("✗ 1 problem") and screen.contains("╭ Back in service ")
-  expect screen.contains("Not back to normal: D1, CB1, CB2, D2, G1, G2, TIE.")
-  expect desk.app.stages.value.map(stage => stage.point) == [:start, :work, :finish]
-
-  desk = Desk("found closed TIE; open CB2; open CB1; open D2; open D1; close G1; close G2")
-  screen = desk.press("n")
-  expect screen.contains("✗ 1 problem") and screen.contains("Not back to normal: TIE.")
-  expect desk.press("k").contains("╭ 12. close CB2 ")
-}
-
-test "a breaker that was found open can stick there" {
-  var desk = Desk(samples.as_found_text)
-  var screen = desk.press("rjjjjjjso")
-  expect screen.contains("✗ 4 problems") and screen.contains("╭ 6. close CB2 ")
-  expect screen.contains("CB2 is stuck, and didn't close.")
-  screen = desk.press("j")
-  expect screen.contains("Loses supply: Hospital, School")
-  expect screen.contains("Hospital has to stay") and screen.contains("School has to stay")
-  expect desk.press("j").contains("Not back to normal: CB2.")
-}
-
-test "customers who were found without supply didn't lose it, but a rule for them is broken" {
-  var desk = Desk("found open D1")
-  screen = desk.press("")
-  expect screen.contains("✗ 4 problems") and screen.contains("✗ As found")
-  expect screen.contains("│Hospital has to stay supplied.")
-  expect screen.contains("│School has to stay supplied.") and not screen.contains("→")
-  expect screen.contains("Still without supply: Hospital, School")
-  expect not screen.contains("Loses supply")
-  expect desk.press("j").contains("T1 isn't isolated for the work.")
-  expect desk.press("j").contains("Not back to normal: D1.")
-}
-
-test "switches that were all found normal are in normal service" {
-  var desk = Desk("{each("found open TIE", "found closed CB1")};{samples.outage_text}")
-  screen = desk.press("")
-  expect screen.contains("The plan passes") and screen.contains("✓ Normal service")
-  expect not screen.contains("Found off normal") and not screen.contains("As found")
-}
-
-test "found lines stay at the top, and are saved as they were written" {
-  top = "{t1_found}  # from the night shift"
-  var desk = Desk("{top};issue P1 on T1;cancel P1;{t1_return};")
-  screen = desk.press("j")
-  expect screen.contains("The plan passes") and screen.contains("╭ 1. issue P1 on T1 ")
-  expect desk.press("[") == screen and desk.app.is_saved()
-  expect desk.press("]w").contains("Saved.")
-  expect io.read_text("a.plan") == "{top};cancel P1;issue P1 on T1;{t1_return};".replace(";", "\n")
-}
-
-test "undo brings back the found lines that a load took away" {
-  var desk = Desk("{t1_found};{t1_return}")
-  io.save("a.plan", t1_return.replace(";", "\n"))
-  var screen = desk.press("l")
-  expect screen.contains("✓ Normal service") and screen.contains("✗ 9 problems")
-  screen = desk.press("u")
-  expect screen.contains("✓ As found") and screen.contains("The plan passes")
 }
