@@ -1,5 +1,6 @@
 import system { FakeDisk }
 import ./desk { Desk }
+import ./samples
 
 with Fs, Disk, FileInfo, FileControl = FakeDisk.new()
 
@@ -30,4 +31,12 @@ test "the legend has the diagram's own strokes, colors and symbols" {
   }
 
   expect frame.text().contains("closed/open: ■□ breaker  ●○ isolating  ▼▽ grounding")
+}
+
+test "the legend is shown from 17 rows up" {
+  (rows, has_legend) = each((16, false), (17, true))
+  var desk = Desk(samples.outage_text)
+  desk.session.resize((80, rows))
+  screen = desk.press("")
+  expect screen.contains("━ live") == has_legend and screen.contains("closed/open") == has_legend
 }

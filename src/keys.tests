@@ -1,4 +1,4 @@
-// The keys that trace a path, move a step and mark a breaker. saving.tests has `w`, `l` and `q`.
+// What the keys do, apart from `w`, `l` and `q`, which are in saving.tests.
 import io
 import system { FakeDisk }
 import ./desk { Desk, down }
@@ -70,4 +70,27 @@ test "any keys, on a screen of any size, leave a stage selected" (
 
   _ = desk.frame()
   expect desk.app.selected < desk.app.stages.value.size
+}
+
+test "a stuck mark isn't a change to save, and marking it again takes no undo" {
+  var desk = Desk(samples.outage_text)
+  screen = desk.press("jjsc")
+  expect screen.contains("Stuck: CB2") and screen.contains("✗ 3 problems")
+  if each(true, false) {
+    desk.press("q")
+    expect desk.session.has_quit() and io.read_text("a.plan") == samples.outage_text
+  } else {
+    freed = desk.press("scu")
+    expect freed.contains("The plan passes") and not freed.contains("Stuck")
+  }
+}
+
+test "after Tab the arrows scroll the details, and j still selects a step" {
+  rule = "Rule: move D1 only when CB1 is open"
+  var desk = Desk(samples.outage_text)
+  desk.session.resize((80, 16))
+  expect not desk.press("").contains(rule)
+  screen = desk.press("\t{down.repeat(8)}")
+  expect screen.contains(rule) and screen.contains("╭ Normal service ")
+  expect desk.press("j").contains("╭ 1. close TIE ")
 }

@@ -56,6 +56,11 @@ test "a permit's name is any word" {
   expect added_return("issue {name} on T1 # why") == "cancel {name}"
 }
 
+test "a # begins a comment even in a permit's name" {
+  expect completed("issue PTW#12 on T1")
+    == "line 1: expected issue PERMIT on PART, with one or more parts"
+}
+
 fn moved(text: Str, line: Size, way: Way) -> Text? {
   var plan = read(riverside(:no_rules), text.replace(";", "\n"))
   if not plan.move_step(riverside(:no_rules), line, way) { return none }

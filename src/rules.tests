@@ -41,6 +41,34 @@ test "an interlock catches steps in the wrong order" {
   expect under("move CB1 only when CB2 is open", "close TIE; open CB2; open CB1") == ""
 }
 
+test "an isolating switch may switch an unloaded transformer, unless an interlock forbids it" {
+  text = """
+    source S
+    breaker CB1 CB2
+    isolator D
+    transformer T
+    customer C
+    diagram
+    [S]-[CB1]-[D]-[T]-[CB2]-[C]
+    """
+
+  steps = "open CB2; open D"
+  expect report(model.read(text), steps) == "1: lost C\n4: restored C"
+  expect report(model.read("rule move D only when CB1 is open\n{text}"), steps) == """
+    1: lost C
+    2: Wrong order: CB1 has to be open before you open D. D CB1
+    3: Wrong order: CB1 has to be open before you close D. D CB1
+    4: restored C
+    """
+}
+
+test "a rule that's written twice counts once, but two that overlap each count" {
+  (rule, count) = each(("isolate and ground T1 for work", 1), ("isolate T1 for work", 2))
+  problems = report(samples.riverside(:own_rules_and("rule {rule}")), "")
+  expect problems.lines().size == count
+  expect problems.count("work: T1 isn't isolated for the work.") == count
+}
+
 test "work needs isolation, and a ground if the rule says so" {
   dead = "close TIE; open CB2; open CB1; open D2"
   expect under("isolate T1 for work", dead)

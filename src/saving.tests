@@ -168,3 +168,46 @@ test "it stays unsaved through an undo, and a load that fails" {
   desk.press(each("u", "]u", "ld"))
   expect desk.asks_at_q()
 }
+
+test "a saved plan is still saved after a load that fails" {
+  var desk = Desk("open F1;")
+  io.save("a.plan", "Open CB1")
+  expect desk.press("l").contains("Not loaded: line 1: ")
+  desk.press("q")
+  expect desk.session.has_quit()
+}
+
+test "so it is after the disk fails a save, unless that had something new to write" {
+  // A save would add the last line's missing ending.
+  (steps, is_new) = each(("open F1;", false), ("open F1", true))
+  var desk = Desk(steps)
+  Fs.syncs_before_failure = 0
+  expect desk.press("w").contains("Not saved: ")
+  expect desk.asks_at_q() == is_new
+}
+
+test "saving drops a byte-order mark, and ends every line with CR LF if any had it" {
+  var desk = Desk("\u{FEFF}open F1\r\nopen F2\n# end")
+  desk.press("j]w")
+  expect io.read("a.plan") == "open F2\r\nopen F1\r\n# end\r\n".bytes
+}
+
+test "a plan whose file was deleted stays on the screen, and saving puts the file back" {
+  var desk = Desk("open F1;open F2")
+  io.remove("a.plan")
+  screen = desk.press("l")
+  expect screen.contains("Not loaded: no such file or folder.")
+  expect screen.contains("╭ Plan ─") and screen.contains("1. open F1")
+  expect desk.press("j]w").contains("Saved.") and io.read_text("a.plan") == "open F2\nopen F1\n"
+}
+
+test "the last row stays selected when a shorter plan is loaded, and when that's undone" {
+  var desk = Desk(samples.outage_text)
+  desk.press(end)
+  io.save("a.plan", "close TIE")
+  for (typed, verdict, rows) in [("l", "✗ 1 problem", 5), ("u", "The plan passes", 17)] {
+    screen = desk.press(typed)
+    expect screen.contains(verdict) and screen.contains("╭ Back in service ")
+    expect desk.app.stages.value.size == rows and desk.app.selected == rows - 1
+  }
+}

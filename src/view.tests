@@ -63,6 +63,12 @@ fn Desk.heading(edit self, columns: Size) -> Text {
   @frame().text().lines()[0].trim()
 }
 
+test "the title ends at a #, and is Substation if there's none" {
+  (line, title) = each(("title Riverside #2", "Riverside"), ("", "Substation"))
+  var desk = Desk("", samples.riverside_text(:own_rules).replace("title Riverside 66/11 kV", line))
+  expect desk.heading(80).starts_with("{title}  ")
+}
+
 test "a long list of stuck breakers doesn't cut the verdict short" {
   var desk = Desk(samples.outage_text)
   for name in ["F1", "CB1", "CB2", "F2", "TIE"] { desk.stick_closed(name) }
