@@ -48,10 +48,10 @@ test "an isolating switch that changes anyone's supply is always under load" (se
   station = model.read(drill.model_text())
   for stage in rehearsal.rehearse(station, plan.read(station, drill.plan_text()), Map()) {
     :step(numbered) = stage.point else continue
-    :move(step) = numbered.instruction else continue
-    if station.circuit.kind(step.switch) is not :isolator { continue }
+    :move(move) = numbered.step else continue
+    if station.circuit.kind(move.switch) is not :isolator { continue }
     if stage.supply.lost.is_empty() and stage.supply.restored.is_empty() { continue }
-    expect stage.findings.any(found => found.problem == :under_load(step))
+    expect stage.findings.any(found => found.problem == :under_load(move))
   }
 }
 

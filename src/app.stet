@@ -39,8 +39,8 @@ pub fn App.stage(self) -> read Stage { @stages.value[@selected] }
 pub fn App.latest_part(self) -> Id? {
   for index in reverse 0..@selected + 1 {
     :step(numbered) = @stages.value[index].point else continue
-    match numbered.instruction {
-      :move(step) => return step.switch
+    match numbered.step {
+      :move(move) => return move.switch
       :issue(permit) => return permit.parts[0]
       :cancel(_) => {}
     }

@@ -45,8 +45,8 @@ pub fn show(edit app: App) {
 // Starts at the selected step's switch, if that's a breaker.
 pub fn choose_breaker(app: App) -> Dialog {
   :step(numbered) = app.stage().point else return :breakers(0)
-  :move(step) = numbered.instruction else return :breakers(0)
-  :breakers(app.model.circuit.all(:breaker).find(step.switch) else 0)
+  :move(move) = numbered.step else return :breakers(0)
+  :breakers(app.model.circuit.all(:breaker).find(move.switch) else 0)
 }
 
 fn breakers(edit app: App, row: Size) {

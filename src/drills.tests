@@ -12,19 +12,19 @@ pub data Move { switch: Size, opens: Bool }
 
 pub data Job { permit: Text, parts: List<Size> }
 
-pub type Entry = move(Move) | issue(Job) | cancel(permit: Text)
+pub type Step = move(Move) | issue(Job) | cancel(permit: Text)
 
 pub data Drill {
   yard: Yard,
   protected: List<Size> = [],
   apart: List<(Size, Size)> = [],
   isolates_first: Bool = false,
-  interlocks: List<(Move, Move)> = [],  // a step, and how another switch has to stand for it
+  interlocks: List<(Move, Move)> = [],  // a move, and how another switch has to stand for it
   worksites: Map<Size, Bool> = Map(),   // with whether it needs a ground
   needs_permits: Bool = false,
   found: List<Move> = [],
-  outage: List<Entry> = [],
-  written_return: List<Entry>? = none,
+  outage: List<Step> = [],
+  written_return: List<Step>? = none,
   stuck_open: Map<Size, Bool> = Map(),  // false for a breaker that's stuck closed
 }
 
@@ -39,12 +39,12 @@ pub fn Drill.new(seed: u64) -> Drill {
   is_careful = rng.chance(0.4)
   var open = copy yard.normally_open
   for _ in 0..rng.below(7) {
-    var step = drill.any_move(edit rng)
-    if rng.chance(0.9) { step.opens = not open.has(step.switch) }
+    var move = drill.any_move(edit rng)
+    if rng.chance(0.9) { move.opens = not open.has(move.switch) }
     outcome =
-      slow_rehearsal.follow(drill, :move(step), Expected { title: "", open }, drill.outage.size + 1)
+      slow_rehearsal.follow(drill, :move(move), Expected { title: "", open }, drill.outage.size + 1)
     if is_careful and not outcome.problems.is_empty() { continue }
-    drill.outage.push(:move(step))
+    drill.outage.push(:move(move))
     open = outcome.open
   }
 
@@ -67,12 +67,12 @@ pub fn Drill.with_permits(seed: u64) -> Drill {
   for _ in 0..rng.below(4) { drill.add_rule(edit rng) }
   drill.stick_breakers(edit rng)
   ready = drill.ready_parts()
-  entries = List.filled_by(12, _ => drill.any_entry(edit rng, ready))
+  steps = List.filled_by(12, _ => drill.any_step(edit rng, ready))
   if rng.chance(0.5) {
-    drill.outage = entries
+    drill.outage = steps
   } else {
-    at = rng.below(entries.size)
-    (drill.outage, drill.written_return) = (entries[..at], entries[at..])
+    at = rng.below(steps.size)
+    (drill.outage, drill.written_return) = (steps[..at], steps[at..])
   }
 
   drill
@@ -135,7 +135,7 @@ fn Drill.ready_parts(self) -> List<Size> {
   @yard.parts().filter(part => not unready.has(part))
 }
 
-fn Drill.any_entry(self, edit rng: Rng, ready: [Size]) -> Entry {
+fn Drill.any_step(self, edit rng: Rng, ready: [Size]) -> Step {
   permit = "W{rng.below(3)}"
   if rng.chance(0.55) { return :move(@any_move(edit rng)) }
   if rng.chance(0.25) { return :cancel(permit) }
@@ -175,9 +175,9 @@ pub fn Move.state(self) -> Text {
 
 pub fn Move.words(self) -> Text { "{@verb()} {name(@switch)}" }
 
-pub fn Entry.words(self) -> Text {
+pub fn Step.words(self) -> Text {
   match self {
-    :move(step) => step.words()
+    :move(move) => move.words()
     :issue(job) => "issue {job.permit} on {names(job.parts, " ")}"
     :cancel(permit) => "cancel {permit}"
   }
@@ -189,8 +189,8 @@ pub fn Drill.model_text(self) -> Text {
   if @isolates_first { rules.push("isolate before grounding") }
   if @needs_permits { rules.push("permit before work") }
   for (one, other) in @apart { rules.push("never connect {name(one)} to {name(other)}") }
-  for (step, other) in @interlocks {
-    rules.push("{step.words()} only when {name(other.switch)} is {other.state()}")
+  for (move, other) in @interlocks {
+    rules.push("{move.words()} only when {name(other.switch)} is {other.state()}")
   }
 
   for part, needs_ground in @worksites {

@@ -2,13 +2,13 @@
 import ./circuit { Circuit, Id }
 import ./permits { Need }
 import ./rules { Breach, Interlock }
-import ./switching { Step }
+import ./switching { Move }
 
 pub type Problem =
   | stopped
-  | stuck(Step)
-  | already_there(Step)
-  | under_load(Step)
+  | stuck(Move)
+  | already_there(Move)
+  | under_load(Move)
   | not_normal(List<Id>)
   | already_in_force(permit: Text)
   | not_in_force(permit: Text)
@@ -29,10 +29,10 @@ pub data Finding { problem: Problem, path: List<Id> = [] }
 pub fn Problem.describe(self, circuit: Circuit) -> Text {
   match self {
     :stopped => "STOPPED: this would connect a source to ground."
-    :stuck(step) => "{circuit.name(step.switch)} is stuck, and didn't {step.to.verb}."
-    :already_there(step) => "{circuit.name(step.switch)} is already {step.to.name}."
-    :under_load(step) =>
-      "{circuit.name(step.switch)} is an isolating switch, and can't {step.to.verb} under load."
+    :stuck(move) => "{circuit.name(move.switch)} is stuck, and didn't {move.to.verb}."
+    :already_there(move) => "{circuit.name(move.switch)} is already {move.to.name}."
+    :under_load(move) =>
+      "{circuit.name(move.switch)} is an isolating switch, and can't {move.to.verb} under load."
     :not_normal(switches) => "Not back to normal: {circuit.names(switches)}."
     :already_in_force(permit) => "{permit} is already in force."
     :not_in_force(permit) => "{permit} isn't in force."
@@ -47,7 +47,7 @@ pub fn Problem.describe(self, circuit: Circuit) -> Text {
       "{circuit.name(ground)} grounds equipment that isn't isolated."
     :out_of_order(rule) => {
       needed = "{circuit.name(rule.other)} has to be {rule.position.name}"
-      "Wrong order: {needed} before you {rule.step.describe(circuit)}."
+      "Wrong order: {needed} before you {rule.move.describe(circuit)}."
     }
     :not_isolated(part) => "{circuit.name(part)} isn't isolated for the work."
     :not_grounded(part) => "{circuit.name(part)} isn't grounded for the work."

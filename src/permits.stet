@@ -4,7 +4,7 @@ import ./finding { Finding }
 import ./model { Model }
 import ./rules { Worksite }
 import ./survey { Condition }
-import ./switching { Step }
+import ./switching { Move }
 
 pub data Permit { name: Text, parts: List<Id> }
 
@@ -87,29 +87,29 @@ pub fn Permits.check_finish(self) -> List<Finding> {
 }
 
 // Whether the step would move no switch that's covered, and leave every covered part ready.
-pub spec fn Permits.allow_step(self, model: Model, before: Positions, step: Step) -> Bool {
+pub spec fn Permits.allow_move(self, model: Model, before: Positions, move: Move) -> Bool {
   every permit in @in_force {
-    not permit.parts.has(step.switch) and permit.is_ready(model, switching.after(before, step))
+    not permit.parts.has(move.switch) and permit.is_ready(model, switching.after(before, move))
   }
 }
 
 // Returns the first reason that a permit has to stop the step. All that the permits cover has to be
 // ready before it.
-pub fn Permits.objection(self, model: Model, before: Positions, step: Step) -> Finding? {
-  claim (result is none) == @allow_step(model, before, step)
+pub fn Permits.objection(self, model: Model, before: Positions, move: Move) -> Finding? {
+  claim (result is none) == @allow_move(model, before, move)
   claim if result is some(found) { found.problem is :stopped_by_permit(_, _, _) }
 
   if @in_force.is_empty() { return none }
 
   // One survey does for all the permits, however many there are.
-  conditions = survey.conditions(model.circuit, switching.after(before, step))
+  conditions = survey.conditions(model.circuit, switching.after(before, move))
   for permit in @in_force {
     for part in permit.parts {
       site = model.rules.permit_site(part)
-      need = unmet_need(model.circuit, site, step, conditions) else continue
+      need = unmet_need(model.circuit, site, move, conditions) else continue
       path: List<Id> = match need {
         :unmoved => []
-        :isolated => new_exposure(model.circuit, switching.after(before, step), site)
+        :isolated => new_exposure(model.circuit, switching.after(before, move), site)
         :grounded => lost_ground(model.circuit, before, conditions, part)
       }
 
@@ -121,8 +121,8 @@ pub fn Permits.objection(self, model: Model, before: Positions, step: Step) -> F
 }
 
 // `after` has each part's condition as the step would leave it.
-fn unmet_need(circuit: Circuit, site: Worksite, step: Step, after: [Condition]) -> Need? {
-  if site.part == step.switch { return :unmoved }
+fn unmet_need(circuit: Circuit, site: Worksite, move: Move, after: [Condition]) -> Need? {
+  if site.part == move.switch { return :unmoved }
   sides = site.sides(circuit)
   if not sides.all(side => after[side].is_isolated) { return :isolated }
   if site.needs_ground and not sides.all(side => after[side].is_grounded) { return :grounded }

@@ -4,14 +4,14 @@ import ./mistake { Mistake }
 import ./model { Model }
 import ./permits { Permit }
 import ./statement { Statement }
-import ./switching { Step }
+import ./switching { Move }
 
 // What a numbered step of the plan says to do.
-pub type Instruction = move(Step) | issue(Permit) | cancel(name: Text)
+pub type Step = move(Move) | issue(Permit) | cancel(name: Text)
 
-pub fn Instruction.describe(self, circuit: Circuit) -> Text {
+pub fn Step.describe(self, circuit: Circuit) -> Text {
   match self {
-    :move(step) => step.describe(circuit)
+    :move(move) => move.describe(circuit)
     :issue(permit) => "issue {permit.name} on {permit.parts.map(id => circuit.name(id)).join(" ")}"
     :cancel(name) => "cancel {name}"
   }
@@ -19,7 +19,7 @@ pub fn Instruction.describe(self, circuit: Circuit) -> Text {
 
 pub type Content =
   | found(position: Position, switches: List<Id>)
-  | step(Instruction)
+  | step(Step)
   | divider  // the line `return`, between the outage and the return to service
   | remark   // a comment or a blank line
 
@@ -80,7 +80,7 @@ fn read_content(model: Model, statement: Statement, edit named: Set<Id>) -> Cont
       :found(position, read_switches(model, statement.words[2..], line, edit named))
     ["found", ..] => fail mistake.at(line, "expected found open SWITCH or found closed SWITCH")
     [verb, name] if Position.from_verb(verb) is some(to) =>
-      :step(:move(Step { switch: model.find_switch(name, line), to }))
+      :step(:move(Move { switch: model.find_switch(name, line), to }))
     ["issue", name, "on", _, ..] =>
       :step(:issue(Permit { name, parts: read_parts(model, statement.words[3..], line) }))
     ["issue", ..] => fail mistake.at(line, "expected issue PERMIT on PART, with one or more parts")
@@ -178,8 +178,8 @@ spec fn undone_steps(lines: [Line], count: Int) -> [Content] {
 
 spec fn undone_step(line: Line, later: [Line]) -> [Content] {
   match line.content {
-    :step(:move(step)) => [
-      :step(:move(Step { ..step, to: if step.to is :open { :closed } else { :open } })),
+    :step(:move(move)) => [
+      :step(:move(Move { ..move, to: if move.to is :open { :closed } else { :open } })),
     ]
     :step(:issue(permit))
       if every other in later { other.content != :step(:cancel(permit.name)) } => [
@@ -212,10 +212,10 @@ pub fn Plan.with_return(self, model: Model) -> Plan {
   Plan { lines: @lines + [Line { text: "return", content: :divider }] + undone }
 }
 
-fn undoing(line: Line, later: [Line]) -> Instruction? {
-  :step(instruction) = line.content else return none
-  match instruction {
-    :move(step) => :move(step.opposite())
+fn undoing(line: Line, later: [Line]) -> Step? {
+  :step(step) = line.content else return none
+  match step {
+    :move(move) => :move(move.opposite())
     :issue(permit) if not later.any(other => other.cancels(permit)) => :cancel(permit.name)
     :issue(_) | :cancel(_) => none
   }

@@ -6,9 +6,9 @@ fn completed(text: Str) -> Text {
 }
 
 test "a line is a step, the divider or a remark" {
-  step = Step { switch: samples.id(riverside(:no_rules), "TIE"), to: :closed }
+  move = Move { switch: samples.id(riverside(:no_rules), "TIE"), to: :closed }
   plan = read(riverside(:no_rules), "# why\n  close TIE # how\n\nreturn\n")
-  expect plan.lines.map(line => line.content) == [:remark, :step(:move(step)), :remark, :divider]
+  expect plan.lines.map(line => line.content) == [:remark, :step(:move(move)), :remark, :divider]
 }
 
 test "a missing return undoes the steps, from last to first" {

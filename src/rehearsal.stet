@@ -5,13 +5,13 @@ import ./finding { Finding }
 import ./model { Model }
 import ./paths { is_path }
 import ./permits { Permits }
-import ./plan { Content, Instruction, Line, Plan, actions, is_as_found }
+import ./plan { Content, Step, Line, Plan, actions, is_as_found }
 import ./rules { Breach }
 import ./supply { Supply, lists_losses }
-import ./switching { Outcome, Step, Stuck, is_faulted }
+import ./switching { Outcome, Move, Stuck, is_faulted }
 
 // `line` is the step's index in `Plan.lines`, and `number` counts the steps from 1.
-pub data Numbered { instruction: Instruction, line: Size, number: Int }
+pub data Numbered { step: Step, line: Size, number: Int }
 
 pub type Point =
   | start
@@ -137,10 +137,10 @@ spec fn is_proper(
   match point {
     :start => true
     :work => model.rules.allow_work(model.circuit, after, permits.ever_covered)
-    :step(numbered) => match numbered.instruction {
-      :move(step) => after.at(step.switch) != before.at(step.switch)
-        and model.rules.allow_step(before, step)
-        and not is_under_load(model.circuit, after, step.switch)
+    :step(numbered) => match numbered.step {
+      :move(move) => after.at(move.switch) != before.at(move.switch)
+        and model.rules.allow_move(before, move)
+        and not is_under_load(model.circuit, after, move.switch)
       :issue(permit) => permits.can_issue(model, after, permit)
       :cancel(name) => permits.has(name)
     }
@@ -152,7 +152,7 @@ spec fn is_proper(
 spec fn is_under_load(circuit: Circuit, positions: Positions, switch: Id) -> Bool {
   switch < circuit.parts.size
     and circuit.kind(switch) is :isolator
-    and current.through(circuit, switching.after(positions, Step { switch, to: :closed }), switch)
+    and current.through(circuit, switching.after(positions, Move { switch, to: :closed }), switch)
       is not none
 }
 
@@ -168,7 +168,7 @@ spec fn covers(lines: [Line], found: [Point]) -> Bool {
 
 spec fn action_at(point: Point) -> Content {
   match point {
-    :step(numbered) => :step(numbered.instruction)
+    :step(numbered) => :step(numbered.step)
     :work => :divider
     :start | :finish => :remark
   }
@@ -178,7 +178,7 @@ spec fn is_numbered(lines: [Line], found: [Point]) -> Bool {
   every at in 0..found.size {
     if found[at] is :step(numbered) {
       numbered.line < lines.size
-        and lines[numbered.line].content == :step(numbered.instruction)
+        and lines[numbered.line].content == :step(numbered.step)
         and numbered.number == 1 + found[..at].count(point => point is :step(_))
     }
   }
@@ -203,12 +203,12 @@ spec fn permits_before(stages: [Stage], at: Int) -> Permits {
 spec fn tracks_permits(model: Model, before: Permits, stage: Stage) -> Bool {
   Permits { in_force, ever_covered } = stage.permits
   match stage.point {
-    :step(Numbered { instruction: :issue(permit), .. })
+    :step(Numbered { step: :issue(permit), .. })
       if before.can_issue(model, stage.positions, permit) => in_force == before.in_force + [permit]
         and every id: Id {
           ever_covered.has(id) == (before.ever_covered.has(id) or permit.parts.has(id))
         }
-    :step(Numbered { instruction: :cancel(name), .. }) => in_force
+    :step(Numbered { step: :cancel(name), .. }) => in_force
         == before.in_force.filter(permit => permit.name != name)
       and ever_covered == before.ever_covered
     else => stage.permits == before
@@ -227,8 +227,8 @@ spec fn follows(circuit: Circuit, stuck: Stuck, before: Positions, stage: Stage)
   lists_losses(circuit, before, stage.positions, stage.supply.lost)
     and every id in 0..circuit.parts.size {
       if stage.positions.at(id) != before.at(id) {
-        stage.point is :step(Numbered { instruction: :move(step), .. })
-          and step.switch == id
+        stage.point is :step(Numbered { step: :move(move), .. })
+          and move.switch == id
           and stuck.get(id) != before.at(id)
       }
     }
@@ -245,13 +245,13 @@ spec fn takes_its_step(
   stage: Stage,
 ) -> Bool {
   opaque
-  :step(Numbered { instruction: :move(step), .. }) =
+  :step(Numbered { step: :move(move), .. }) =
     stage.point else return identical(stage.positions, before)
-  moved = switching.after(before, step)
-  is_in_place = before.at(step.switch) == step.to
-  is_stuck = stuck.get(step.switch) == before.at(step.switch)
+  moved = switching.after(before, move)
+  is_in_place = before.at(move.switch) == move.to
+  is_stuck = stuck.get(move.switch) == before.at(move.switch)
   is_fault = is_faulted(model.circuit, moved)
-  if not (is_in_place or is_stuck or is_fault) and permits.allow_step(model, before, step) {
+  if not (is_in_place or is_stuck or is_fault) and permits.allow_move(model, before, move) {
     return identical(stage.positions, moved) and every found in stage.findings {
       found.problem is not (:stopped | :stopped_by_permit(_, _, _))
     }
@@ -260,9 +260,9 @@ spec fn takes_its_step(
   first = stage.findings.first() else return false
   identical(stage.positions, before)
     and if is_in_place {
-      first.problem == :already_there(step)
+      first.problem == :already_there(move)
     } else if is_stuck {
-      first.problem == :stuck(step)
+      first.problem == :stuck(move)
     } else if is_fault {
       first.problem is :stopped
         and is_path(model.circuit, moved.open, :kind(:source), :kind(:ground), first.path)
@@ -281,9 +281,9 @@ fn points(plan: Plan) -> List<Point> {
     invariant is_numbered(plan.lines, found)
 
     match written.content {
-      :step(instruction) => {
+      :step(step) => {
         number += 1
-        found.push(:step(Numbered { instruction, line, number }))
+        found.push(:step(Numbered { step, line, number }))
       }
       :divider => found.push(:work)
       :found(_, _) | :remark => {}
@@ -327,9 +327,9 @@ fn advance(
   findings: List<Finding> = match point {
     :start => []
     :work => model.rules.check_work(model.circuit, positions, permits.ever_covered)
-    :step(numbered) => match numbered.instruction {
-      :move(step) => attempt(model, stuck, permits, edit positions, step)
-        + model.rules.check_step(model.circuit, before, step)
+    :step(numbered) => match numbered.step {
+      :move(move) => attempt(model, stuck, permits, edit positions, move)
+        + model.rules.check_move(model.circuit, before, move)
       :issue(permit) => permits.issue(model, positions, permit)
       :cancel(name) => permits.cancel(name)
     }
@@ -354,36 +354,36 @@ fn attempt(
   stuck: Stuck,
   permits: Permits,
   edit positions: Positions,
-  step: Step,
+  move: Move,
 ) -> List<Finding> {
   claim if permits.are_ready(model, old positions) { permits.are_ready(model, positions) }
 
   var after = positions
-  outcome = switching.carry_out(model.circuit, edit after, stuck, step)
-  if outcome is :done and permits.objection(model, positions, step) is some(found) {
+  outcome = switching.carry_out(model.circuit, edit after, stuck, move)
+  if outcome is :done and permits.objection(model, positions, move) is some(found) {
     return [found]
   }
 
   positions = after
-  judge_step(model, positions, step, outcome)
+  judge_move(model, positions, move, outcome)
 }
 
-fn judge_step(model: Model, after: Positions, step: Step, outcome: Outcome) -> List<Finding> {
+fn judge_move(model: Model, after: Positions, move: Move, outcome: Outcome) -> List<Finding> {
   match outcome {
     :stopped(path) => [Finding { problem: :stopped, path }]
-    :stuck => [Finding { problem: :stuck(step) }]
-    :already_there => [Finding { problem: :already_there(step) }]
-    :done => judge_load(model.circuit, after, step)
+    :stuck => [Finding { problem: :stuck(move) }]
+    :already_there => [Finding { problem: :already_there(move) }]
+    :done => judge_load(model.circuit, after, move)
   }
 }
 
-fn judge_load(circuit: Circuit, after: Positions, step: Step) -> List<Finding> {
-  claim result.is_empty() != is_under_load(circuit, after, step.switch)
+fn judge_load(circuit: Circuit, after: Positions, move: Move) -> List<Finding> {
+  claim result.is_empty() != is_under_load(circuit, after, move.switch)
 
-  if circuit.kind(step.switch) is not :isolator { return [] }
-  while_closed = switching.after(after, Step { ..step, to: :closed })
-  path = current.through(circuit, while_closed, step.switch) else return []
-  [Finding { problem: :under_load(step), path }]
+  if circuit.kind(move.switch) is not :isolator { return [] }
+  while_closed = switching.after(after, Move { ..move, to: :closed })
+  path = current.through(circuit, while_closed, move.switch) else return []
+  [Finding { problem: :under_load(move), path }]
 }
 
 fn judge_finish(model: Model, positions: Positions) -> List<Finding> {

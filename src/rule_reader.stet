@@ -3,7 +3,7 @@ import ./circuit { Id, Position }
 import ./mistake
 import ./model { Model }
 import ./rules { Interlock, Worksite }
-import ./switching { Step }
+import ./switching { Move }
 
 // `words` are those after `rule`.
 pub fn add(edit model: Model, words: [Str], line: Int) {
@@ -27,7 +27,7 @@ pub fn add(edit model: Model, words: [Str], line: Int) {
       position =
         Position.from_name(state) else fail mistake.at(line, "expected open or closed, not {state}")
       for to in destinations(verb, line) {
-        model.rules.interlocks.push_unique(Interlock { step: Step { switch, to }, other, position })
+        model.rules.interlocks.push_unique(Interlock { move: Move { switch, to }, other, position })
       }
     }
     else => fail mistake.at(line, "there's no such rule. The README lists those that there are")

@@ -3,10 +3,10 @@ import ./circuit { Circuit, Id, Position, Positions }
 import ./finding { Finding }
 import ./paths
 import ./survey
-import ./switching { Step }
+import ./switching { Move }
 
-// `step` may only be taken while `other` is at `position`.
-pub data Interlock { step: Step, other: Id, position: Position }
+// `move` may only be made while `other` is at `position`.
+pub data Interlock { move: Move, other: Id, position: Position }
 
 // What has to be isolated before a crew can work on it.
 pub data Worksite { part: Id, needs_ground: Bool }
@@ -96,19 +96,19 @@ pub fn Breach.explain(self, circuit: Circuit, before: Positions, now: Positions)
   Finding { problem: :breach(self), path: path else [] }
 }
 
-pub spec fn Rules.allow_step(self, before: Positions, step: Step) -> Bool {
+pub spec fn Rules.allow_move(self, before: Positions, move: Move) -> Bool {
   every rule in @interlocks {
-    if rule.step == step { before.at(rule.other) == rule.position }
+    if rule.move == move { before.at(rule.other) == rule.position }
   }
 }
 
-pub fn Rules.check_step(self, circuit: Circuit, before: Positions, step: Step) -> List<Finding> {
-  claim result.is_empty() == @allow_step(before, step)
+pub fn Rules.check_move(self, circuit: Circuit, before: Positions, move: Move) -> List<Finding> {
+  claim result.is_empty() == @allow_move(before, move)
 
   @interlocks
-    .filter(rule => rule.step == step and before.at(rule.other) != rule.position)
+    .filter(rule => rule.move == move and before.at(rule.other) != rule.position)
     .map(rule => {
-      wiring = paths.find(circuit, Set(), :part(step.switch), :part(rule.other))
+      wiring = paths.find(circuit, Set(), :part(move.switch), :part(rule.other))
       Finding { problem: :out_of_order(rule), path: wiring else [] }
     })
 }

@@ -1,6 +1,6 @@
 // Rehearses an exercise slowly, by the rules in README.md and NOTES.md. It lists every path, and
 // shares no code with the program, even where the two look alike.
-import ./drills { Drill, Entry, Job, Move }
+import ./drills { Drill, Job, Move, Step }
 import ./yards { name, names }
 
 // What one stage should show.
@@ -30,16 +30,16 @@ pub fn without_barrier(words: Str) -> Text {
 pub fn rehearse(drill: Drill) -> List<Expected> {
   var stage = drill.first_stage()
   var stages: List<Expected> = [stage]
-  for at, entry in drill.outage {
-    stage = follow(drill, entry, stage, at + 1)
+  for at, step in drill.outage {
+    stage = follow(drill, step, stage, at + 1)
     stages.push(stage)
   }
 
   permitted = stages.flat_map(earlier => earlier.jobs.flat_map(job => job.parts))
   problems = work_problems(drill, stage.open, permitted)
   stages.push(Expected { title: "Work, then return", open: stage.open, jobs: stage.jobs, problems })
-  for at, entry in return_steps(drill) {
-    stage = follow(drill, entry, stage, drill.outage.size + at + 1)
+  for at, step in return_steps(drill) {
+    stage = follow(drill, step, stage, drill.outage.size + at + 1)
     stages.push(stage)
   }
 
@@ -76,12 +76,12 @@ pub fn open_at_first(drill: Drill) -> Set<Size> {
   }))
 }
 
-pub fn return_steps(drill: Drill) -> List<Entry> {
-  if drill.written_return is some(entries) { return entries }
-  var undone = List<Entry>(), canceled = Set<Text>()
-  for entry in drill.outage.reversed() {
-    match entry {
-      :move(step) => undone.push(:move(Move { ..step, opens: not step.opens }))
+pub fn return_steps(drill: Drill) -> List<Step> {
+  if drill.written_return is some(steps) { return steps }
+  var undone = List<Step>(), canceled = Set<Text>()
+  for step in drill.outage.reversed() {
+    match step {
+      :move(move) => undone.push(:move(Move { ..move, opens: not move.opens }))
       :issue(job) => if not canceled.has(job.permit) { undone.push(:cancel(job.permit)) }
       :cancel(permit) => canceled.add(permit)
     }
@@ -90,11 +90,11 @@ pub fn return_steps(drill: Drill) -> List<Entry> {
   undone
 }
 
-pub fn follow(drill: Drill, entry: Entry, before: Expected, number: Int) -> Expected {
-  var stage = Expected { title: "{number}. {entry.words()}", open: before.open, jobs: before.jobs }
+pub fn follow(drill: Drill, step: Step, before: Expected, number: Int) -> Expected {
+  var stage = Expected { title: "{number}. {step.words()}", open: before.open, jobs: before.jobs }
   in_force = before.jobs.map(job => job.permit)
-  match entry {
-    :move(step) => stage.problems = drill.attempt(step, edit stage.open, before.jobs)
+  match step {
+    :move(move) => stage.problems = drill.attempt(move, edit stage.open, before.jobs)
     :issue(job) if in_force.has(job.permit) =>
       stage.problems["{job.permit} is already in force."] = []
     :issue(job) => {
@@ -109,30 +109,30 @@ pub fn follow(drill: Drill, entry: Entry, before: Expected, number: Int) -> Expe
   stage
 }
 
-fn Drill.attempt(self, step: Move, edit open: Set<Size>, jobs: [Job]) -> Problems {
+fn Drill.attempt(self, move: Move, edit open: Set<Size>, jobs: [Job]) -> Problems {
   var problems: Problems = Map()
   for (guarded, other) in @interlocks {
-    if guarded != step or open.has(other.switch) == other.opens { continue }
+    if guarded != move or open.has(other.switch) == other.opens { continue }
     needed = "{name(other.switch)} has to be {other.state()}"
-    wiring = @yard.paths([step.switch], [other.switch], Set())
-    problems["Wrong order: {needed} before you {step.words()}."] = wiring
+    wiring = @yard.paths([move.switch], [other.switch], Set())
+    problems["Wrong order: {needed} before you {move.words()}."] = wiring
   }
 
-  switch = name(step.switch)
-  faults = faults(self, step.applied_to(open))
-  if open.has(step.switch) == step.opens {
-    problems["{switch} is already {step.state()}."] = []
-  } else if @stuck_open.get(step.switch) == open.has(step.switch) {
-    problems["{switch} is stuck, and didn't {step.verb()}."] = []
-  } else if not faults.is_empty() {
-    problems["STOPPED: this would connect a source to ground."] = faults
-  } else if @objection(step, open, jobs) is some((words, paths)) {
+  switch = name(move.switch)
+  to_ground = faults(self, move.applied_to(open))
+  if open.has(move.switch) == move.opens {
+    problems["{switch} is already {move.state()}."] = []
+  } else if @stuck_open.get(move.switch) == open.has(move.switch) {
+    problems["{switch} is stuck, and didn't {move.verb()}."] = []
+  } else if not to_ground.is_empty() {
+    problems["STOPPED: this would connect a source to ground."] = to_ground
+  } else if @objection(move, open, jobs) is some((words, paths)) {
     problems[words] = paths
   } else {
-    open = step.applied_to(open)
-    loads = @loads(step.switch, open)
+    open = move.applied_to(open)
+    loads = @loads(move.switch, open)
     if not loads.is_empty() {
-      problems["{switch} is an isolating switch, and can't {step.verb()} under load."] = loads
+      problems["{switch} is an isolating switch, and can't {move.verb()} under load."] = loads
     }
   }
 
@@ -143,12 +143,12 @@ fn Move.applied_to(self, open: Set<Size>) -> Set<Size> {
   if @opens { open.union(Set.of([@switch])) } else { open.filter(each => each != @switch) }
 }
 
-fn Drill.objection(self, step: Move, open: Set<Size>, jobs: [Job]) -> (Text, List<List<Size>>)? {
-  after = step.applied_to(open)
+fn Drill.objection(self, move: Move, open: Set<Size>, jobs: [Job]) -> (Text, List<List<Size>>)? {
+  after = move.applied_to(open)
   for job in jobs {
     for part in job.parts {
       needs = "STOPPED: permit {job.permit} needs {name(part)}"
-      if part == step.switch { return ("{needs} left as it is.", []) }
+      if part == move.switch { return ("{needs} left as it is.", []) }
       reason = unready_for_permit(self, [part], after).get(part) else continue
       return match reason {
         :not_isolated(paths) => ("{needs} isolated.", paths)

@@ -4,8 +4,8 @@ import ./samples { id, names, switched }
 fn closing(name: Str, toggled: Str) -> Text? {
   station = samples.riverside(:no_rules)
   var positions = switched(station, toggled)
-  step = Step { switch: id(station, name), to: :closed }
-  :stopped(path) = carry_out(station.circuit, edit positions, Map(), step) else return none
+  move = Move { switch: id(station, name), to: :closed }
+  :stopped(path) = carry_out(station.circuit, edit positions, Map(), move) else return none
   expect positions == switched(station, toggled)
   names(station, path)
 }
@@ -23,10 +23,10 @@ test "something that's dead can be grounded" { expect closing("G1", "CB1") is no
 
 test "a breaker that's stuck open can open, but can't close again" {
   station = samples.riverside(:no_rules)
-  step = Step { switch: id(station, "CB1"), to: :open }
-  stuck = Map.of_pairs([(step.switch, Position.open)])
+  move = Move { switch: id(station, "CB1"), to: :open }
+  stuck = Map.of_pairs([(move.switch, Position.open)])
   var positions = copy station.normal
-  expect carry_out(station.circuit, edit positions, stuck, step) is :done
-  expect carry_out(station.circuit, edit positions, stuck, step.opposite()) is :stuck
-  expect carry_out(station.circuit, edit positions, stuck, step) is :already_there
+  expect carry_out(station.circuit, edit positions, stuck, move) is :done
+  expect carry_out(station.circuit, edit positions, stuck, move.opposite()) is :stuck
+  expect carry_out(station.circuit, edit positions, stuck, move) is :already_there
 }

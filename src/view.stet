@@ -103,7 +103,7 @@ fn verdict(stage: Stage) -> Run {
 fn title_of(model: Model, stage: Stage) -> Text {
   match stage.point {
     :start => if stage.positions == model.normal { "Normal service" } else { "As found" }
-    :step(numbered) => "{numbered.number}. {numbered.instruction.describe(model.circuit)}"
+    :step(numbered) => "{numbered.number}. {numbered.step.describe(model.circuit)}"
     :work => "Work, then return"
     :finish => "Back in service"
   }
