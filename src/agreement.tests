@@ -51,7 +51,7 @@ test "an isolating switch that changes anyone's supply is always under load" (se
     :move(move) = numbered.step else continue
     if station.circuit.kind(move.switch) is not :isolator { continue }
     if stage.supply.lost.is_empty() and stage.supply.restored.is_empty() { continue }
-    expect stage.findings.any(found => found.problem == :under_load(move))
+    expect stage.findings.any(finding => finding.problem == :under_load(move))
   }
 }
 
@@ -70,18 +70,18 @@ fn check_stages(drill: Drill) {
 }
 
 fn Drill.check_findings(self, station: Model, findings: [Finding], expected: Problems) {
-  problems = findings.map(found => found.problem.describe(station.circuit))
+  problems = findings.map(finding => finding.problem.describe(station.circuit))
   expect problems.map(words => without_barrier(words)).sorted() == expected.keys().sorted()
-  for index, found in findings {
+  for index, finding in findings {
     if problems[index].starts_with("STOPPED") { expect index == 0 }
     if problems[index].starts_with("REFUSED") {
       expect without_barrier(problems[index]) == expected.keys()[index]
     }
 
     paths = expected.get(without_barrier(problems[index])) else panic("it was expected")
-    expect found.path.is_empty() == paths.is_empty()
+    expect finding.path.is_empty() == paths.is_empty()
     if paths.is_empty() { continue }
-    at = @yard.routes(paths).find(station.circuit.route(found.path))
+    at = @yard.routes(paths).find(station.circuit.route(finding.path))
       else panic("the path is a fair one")
     if problems[index].cut_text(before_barrier) is (_, some(named)) {
       expect named == "{name(@yard.first_barrier(paths[at]))}."

@@ -72,13 +72,13 @@ test "any plan is rehearsed as it would be by hand" (
     stage = stages[at + 1]
     expect stage.positions.open == Set.of(open.map(each => id(station, each)))
     expect stage.supply.lost == lost.map(each => id(station, each))
-    expect stage.findings.any(found => found.problem is :stopped) == is_stopped
+    expect stage.findings.any(finding => finding.problem is :stopped_by_fault) == is_stopped
     if not lost.is_empty() or has_exposed_ground(open) {
       expect rehearsal.count_findings(stages[..at + 2]) > 0
     }
 
     if not lost.is_empty() and name.starts_with("D") {
-      expect stage.findings.any(found => found.problem is :under_load(_))
+      expect stage.findings.any(finding => finding.problem is :under_load(_))
     }
   }
 }

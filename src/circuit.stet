@@ -34,12 +34,12 @@ pub fn Circuit.all(self, kind: Kind) -> List<Id> {
     result.has(id) == (id < @parts.size and @parts[id].kind == kind)
   }
 
-  var found = List<Id>()
+  var ids = List<Id>()
   for id, part in @parts {
-    if part.kind == kind { found.push(id) }
+    if part.kind == kind { ids.push(id) }
   }
 
-  found
+  ids
 }
 
 // The parts that can be taken out of service and labeled, which switches can't.

@@ -117,9 +117,9 @@ test "it agrees with trying every path" (
   var positions = Positions {}
   if open is some(part) { positions.set(part, :open) }
 
-  found = through(circuit, positions, 0)
-  expect (found is not none) == can_carry(circuit, positions, [0])
-  path = found else return
+  carried = through(circuit, positions, 0)
+  expect (carried is not none) == can_carry(circuit, positions, [0])
+  path = carried else return
   expect path.has(0) and Set.of(path).size == path.size and not positions.open.has_any(Set.of(path))
   expect circuit.kind(path[0]) is :source
     and circuit.kind(path[path.size - 1]) is :source | :customer

@@ -5,7 +5,7 @@ import ./rules { Breach, Interlock }
 import ./switching { Move }
 
 pub type Problem =
-  | stopped
+  | stopped_by_fault  // it would connect a source to ground
   | stuck(Move)
   | already_there(Move)
   | under_load(Move)
@@ -28,7 +28,7 @@ pub data Finding { problem: Problem, path: List<Id> = [] }
 
 pub fn Problem.describe(self, circuit: Circuit) -> Text {
   match self {
-    :stopped => "STOPPED: this would connect a source to ground."
+    :stopped_by_fault => "STOPPED: this would connect a source to ground."
     :stuck(move) => "{circuit.name(move.switch)} is stuck, and didn't {move.to.verb}."
     :already_there(move) => "{circuit.name(move.switch)} is already {move.to.name}."
     :under_load(move) =>

@@ -67,8 +67,8 @@ pub fn Permits.issue(
 }
 
 fn refusal(model: Model, positions: Positions, part: Id) -> Finding? {
-  found = try model.rules.permit_site(part).check(model.circuit, positions)
-  Finding { problem: :refused(found.problem), path: found.path }
+  finding = try model.rules.permit_site(part).check(model.circuit, positions)
+  Finding { problem: :refused(finding.problem), path: finding.path }
 }
 
 pub fn Permits.cancel(edit self, name: Str) -> List<Finding> {
@@ -97,7 +97,7 @@ pub spec fn Permits.allow_move(self, model: Model, before: Positions, move: Move
 // ready before it.
 pub fn Permits.objection(self, model: Model, before: Positions, move: Move) -> Finding? {
   claim (result is none) == @allow_move(model, before, move)
-  claim if result is some(found) { found.problem is :stopped_by_permit(_, _, _) }
+  claim if result is some(finding) { finding.problem is :stopped_by_permit(_, _, _) }
 
   if @in_force.is_empty() { return none }
 

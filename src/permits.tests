@@ -127,8 +127,8 @@ test "a spare ground may be opened, but the last can't be cut off, however near 
     ("", "CB", "CB L D2 D3 G3"),
     ("open CB", "CB", "CB L D2 D3 G3"),
   )
-  found = report(model.read(siding_text), "{first}; issue P1 on {part}; open G2; open D3")
-  expect found.lines().map(line => line.cut(':').1 else "")
+  noticed = report(model.read(siding_text), "{first}; issue P1 on {part}; open G2; open D3")
+  expect noticed.lines().map(line => line.cut(':').1 else "")
     == [" STOPPED: permit P1 needs {part} grounded. {path}", " D3 is already closed."]
 }
 

@@ -31,8 +31,8 @@ pub fn load(path: Path, model: Model) -> PlanFile {
 
 pub fn PlanFile.reload(edit self, model: Model) {
   // A pipe can only be read once. Waiting for more would freeze the screen.
-  found = io.stat(@path) catch e { fail Problem.inaccessible(e) }
-  if found is some(stat) and stat.kind is not (:file | :folder) {
+  entry = io.stat(@path) catch e { fail Problem.inaccessible(e) }
+  if entry is some(stat) and stat.kind is not (:file | :folder) {
     fail Problem.inaccessible(io.error(@path, :not_file))
   }
 
@@ -52,8 +52,8 @@ pub fn PlanFile.save(edit self, revised: Plan) {
 
   ending = if @contents.contains("\r\n") { "\r\n" } else { "\n" }
   contents = revised.lines.map(line => line.text + ending).join("")
-  io.update(@path, found => {
-    if found is some(bytes) and not @recognizes(bytes) { fail Problem.changed }
+  io.update(@path, on_disk => {
+    if on_disk is some(bytes) and not @recognizes(bytes) { fail Problem.changed }
     copy contents.bytes
   }) catch e {
     match e {
@@ -71,6 +71,6 @@ pub fn PlanFile.save(edit self, revised: Plan) {
   self = PlanFile { path: @path, contents, plan: revised }
 }
 
-fn PlanFile.recognizes(self, found: [u8]) -> Bool {
-  found == @contents.bytes or @unconfirmed.any(text => found == text.bytes)
+fn PlanFile.recognizes(self, on_disk: [u8]) -> Bool {
+  on_disk == @contents.bytes or @unconfirmed.any(text => on_disk == text.bytes)
 }

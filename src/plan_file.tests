@@ -36,8 +36,8 @@ test "whatever the disk does, the file has the whole of one order or the other" 
   var (file, revised) = reordered(before)
   simulate(() => file.save(revised) catch _ {})
   Disk.restart(Sim.below(9))
-  found = io.read_text("a.plan")
-  expect found == after or (found == before and file.plan != revised)
+  on_disk = io.read_text("a.plan")
+  expect on_disk == after or (on_disk == before and file.plan != revised)
 }
 
 test "when several trainees save at once, one succeeds and the others are told" {

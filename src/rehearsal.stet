@@ -158,12 +158,12 @@ spec fn is_under_load(circuit: Circuit, positions: Positions, switch: Id) -> Boo
 
 // Whether there's a start, a point for each of the plan's actions in order, and a finish. A step
 // has its own line and the next number.
-spec fn covers(lines: [Line], found: [Point]) -> Bool {
-  found.size >= 2
-    and found[0] is :start
-    and found[found.size - 1] is :finish
-    and found[1..found.size - 1].map(point => action_at(point)) == actions(lines)
-    and is_numbered(lines, found)
+spec fn covers(lines: [Line], planned: [Point]) -> Bool {
+  planned.size >= 2
+    and planned[0] is :start
+    and planned[planned.size - 1] is :finish
+    and planned[1..planned.size - 1].map(point => action_at(point)) == actions(lines)
+    and is_numbered(lines, planned)
 }
 
 spec fn action_at(point: Point) -> Content {
@@ -174,12 +174,12 @@ spec fn action_at(point: Point) -> Content {
   }
 }
 
-spec fn is_numbered(lines: [Line], found: [Point]) -> Bool {
-  every at in 0..found.size {
-    if found[at] is :step(numbered) {
+spec fn is_numbered(lines: [Line], planned: [Point]) -> Bool {
+  every at in 0..planned.size {
+    if planned[at] is :step(numbered) {
       numbered.line < lines.size
         and lines[numbered.line].content == :step(numbered.step)
-        and numbered.number == 1 + found[..at].count(point => point is :step(_))
+        and numbered.number == 1 + planned[..at].count(point => point is :step(_))
     }
   }
 }
@@ -252,8 +252,8 @@ spec fn takes_its_step(
   is_stuck = stuck.get(move.switch) == before.at(move.switch)
   is_fault = is_faulted(model.circuit, moved)
   if not (is_in_place or is_stuck or is_fault) and permits.allow_move(model, before, move) {
-    return identical(stage.positions, moved) and every found in stage.findings {
-      found.problem is not (:stopped | :stopped_by_permit(_, _, _))
+    return identical(stage.positions, moved) and every finding in stage.findings {
+      finding.problem is not (:stopped_by_fault | :stopped_by_permit(_, _, _))
     }
   }
 
@@ -264,7 +264,7 @@ spec fn takes_its_step(
     } else if is_stuck {
       first.problem == :stuck(move)
     } else if is_fault {
-      first.problem is :stopped
+      first.problem is :stopped_by_fault
         and is_path(model.circuit, moved.open, :kind(:source), :kind(:ground), first.path)
     } else {
       first.problem is :stopped_by_permit(_, _, _)
@@ -274,23 +274,23 @@ spec fn takes_its_step(
 fn points(plan: Plan) -> List<Point> {
   claim covers(plan.lines, result)
 
-  var found: List<Point> = [:start], number = 0
+  var planned: List<Point> = [:start], number = 0
   for line, written in plan.lines {
-    invariant found[1..].map(point => action_at(point)) == actions(plan.lines[..line])
-    invariant number == found.count(point => point is :step(_))
-    invariant is_numbered(plan.lines, found)
+    invariant planned[1..].map(point => action_at(point)) == actions(plan.lines[..line])
+    invariant number == planned.count(point => point is :step(_))
+    invariant is_numbered(plan.lines, planned)
 
     match written.content {
       :step(step) => {
         number += 1
-        found.push(:step(Numbered { step, line, number }))
+        planned.push(:step(Numbered { step, line, number }))
       }
-      :divider => found.push(:work)
+      :divider => planned.push(:work)
       :found(_, _) | :remark => {}
     }
   }
 
-  found + [:finish]
+  planned + [:finish]
 }
 
 // `known` has the rules that were already broken, which aren't blamed on this point.
@@ -360,8 +360,8 @@ fn attempt(
 
   var after = positions
   outcome = switching.carry_out(model.circuit, edit after, stuck, move)
-  if outcome is :done and permits.objection(model, positions, move) is some(found) {
-    return [found]
+  if outcome is :done and permits.objection(model, positions, move) is some(finding) {
+    return [finding]
   }
 
   positions = after
@@ -370,7 +370,7 @@ fn attempt(
 
 fn judge_move(model: Model, after: Positions, move: Move, outcome: Outcome) -> List<Finding> {
   match outcome {
-    :stopped(path) => [Finding { problem: :stopped, path }]
+    :stopped_by_fault(path) => [Finding { problem: :stopped_by_fault, path }]
     :stuck => [Finding { problem: :stuck(move) }]
     :already_there => [Finding { problem: :already_there(move) }]
     :done => judge_load(model.circuit, after, move)

@@ -43,27 +43,27 @@ pub fn Rules.breaches(self, circuit: Circuit, positions: Positions) -> Set<Breac
   claim every breach: Breach { result.has(breach) == @is_broken(circuit, positions, breach) }
 
   conditions = survey.conditions(circuit, positions)
-  var found = Set<Breach>()
+  var broken = Set<Breach>()
   for customer in @keep_supplied {
     invariant every breach: Breach {
-      found.has(breach)
+      broken.has(breach)
         == (@is_broken(circuit, positions, breach)
           and breach is :unsupplied(id)
           and not _rest.has(id))
     }
 
-    if conditions[customer] is not :live { found.add(:unsupplied(customer)) }
+    if conditions[customer] is not :live { broken.add(:unsupplied(customer)) }
   }
 
   for (one, other) in @keep_apart {
     invariant every breach: Breach {
-      found.has(breach)
+      broken.has(breach)
         == (@is_broken(circuit, positions, breach)
           and (breach is :unsupplied(_) or (breach is :connected(a, b) and not _rest.has((a, b)))))
     }
 
     if paths.reached(circuit, positions.open, :part(one))[other] {
-      found.add(:connected(one, other))
+      broken.add(:connected(one, other))
     }
   }
 
@@ -71,18 +71,18 @@ pub fn Rules.breaches(self, circuit: Circuit, positions: Positions) -> Set<Breac
     grounds = circuit.all(:ground)
     for at, ground in grounds {
       invariant every breach: Breach {
-        found.has(breach)
+        broken.has(breach)
           == (@is_broken(circuit, positions, breach)
             and if breach is :exposed_ground(id) { grounds[..at].has(id) })
       }
 
       if positions.at(ground) is :closed and not conditions[ground].is_isolated {
-        found.add(:exposed_ground(ground))
+        broken.add(:exposed_ground(ground))
       }
     }
   }
 
-  found
+  broken
 }
 
 // Finds the path behind a breach that has just begun. For a customer, it's the feed that they lost.

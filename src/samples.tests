@@ -85,9 +85,9 @@ pub fn report(station: Model, steps: Str, stuck: Stuck = Map()) -> Text {
       if not ids.is_empty() { lines.push("{label}: {change} {names(station, ids)}") }
     }
 
-    for found in stage.findings {
+    for finding in stage.findings {
       lines.push(
-        "{label}: {found.problem.describe(station.circuit)} {names(station, found.path)}".trim()
+        "{label}: {finding.problem.describe(station.circuit)} {names(station, finding.path)}".trim()
       )
     }
   }

@@ -1,4 +1,5 @@
-// Carries out one step. This is the only place where a rehearsal moves a switch.
+// Opens or closes one switch, unless it's in place, it's stuck or that would ground a source. It
+// knows nothing of permits, so `rehearsal.attempt` has the last word on whether the switch moves.
 import ./circuit { Circuit, Id, Position, Positions }
 import ./paths { are_joined, is_path }
 
@@ -16,7 +17,7 @@ pub type Outcome =
   | done
   | already_there
   | stuck
-  | stopped(List<Id>)  // with the path from a source to ground that the step would have made
+  | stopped_by_fault(List<Id>)  // with the path from a source to ground that it would have made
 
 pub spec fn is_faulted(circuit: Circuit, positions: Positions) -> Bool {
   are_joined(circuit, positions.open, :kind(:source), :kind(:ground))
@@ -32,7 +33,7 @@ pub fn carry_out(circuit: Circuit, edit positions: Positions, stuck: Stuck, move
   claim if is_faulted(circuit, positions) { is_faulted(circuit, old positions) }
 
   // A step is stopped only for a real path, and that's the one that's returned.
-  claim if result is :stopped(path) {
+  claim if result is :stopped_by_fault(path) {
     is_path(circuit, after(old positions, move).open, :kind(:source), :kind(:ground), path)
   }
 
@@ -54,7 +55,7 @@ pub fn carry_out(circuit: Circuit, edit positions: Positions, stuck: Stuck, move
   if stuck.get(move.switch) == from { return :stuck }
 
   moved = after(positions, move)
-  if fault(circuit, moved) is some(path) { return :stopped(path) }
+  if fault(circuit, moved) is some(path) { return :stopped_by_fault(path) }
   positions = moved
   :done
 }

@@ -5,7 +5,7 @@ fn closing(name: Str, toggled: Str) -> Text? {
   station = samples.riverside(:no_rules)
   var positions = switched(station, toggled)
   move = Move { switch: id(station, name), to: :closed }
-  :stopped(path) = carry_out(station.circuit, edit positions, Map(), move) else return none
+  :stopped_by_fault(path) = carry_out(station.circuit, edit positions, Map(), move) else return none
   expect positions == switched(station, toggled)
   names(station, path)
 }

@@ -84,14 +84,14 @@ fn plan_panel(edit app: App) {
     stages = app.stages.value
     chosen = ui.list("plan", stages.size, app.selected, index => {
       title = Run { text: title_of(app.model.value, stages[index]) }
-      ui.styled_text([verdict(stages[index]), title], wraps: false)
+      ui.styled_text([row_mark(stages[index]), title], wraps: false)
     })
 
     app.select(chosen)
   })
 }
 
-fn verdict(stage: Stage) -> Run {
+fn row_mark(stage: Stage) -> Run {
   claim (result.text == "✗ ") == (stage.findings.size > 0)
   claim (result.text == "! ") == (stage.findings.size == 0 and stage.supply.lost.size > 0)
 
@@ -142,15 +142,15 @@ fn stage_details(app: App, conditions: [Condition]) {
 }
 
 fn problem_lines(circuit: Circuit, stage: Stage, traced: Size) {
-  for index, found in stage.findings {
-    ui.text(found.problem.describe(circuit), style: alarm)
+  for index, finding in stage.findings {
+    ui.text(finding.problem.describe(circuit), style: alarm)
     style = if index == traced { diagram.path_style } else { muted }
-    if not found.path.is_empty() { ui.text(circuit.route(found.path), style: style) }
+    if not finding.path.is_empty() { ui.text(circuit.route(finding.path), style: style) }
   }
 
   for breach in stage.standing {
     problem = Problem.breach(breach)
-    if stage.findings.any(found => found.problem == problem) { continue }
+    if stage.findings.any(finding => finding.problem == problem) { continue }
     ui.text("Still wrong: {problem.describe(circuit)}", style: Style { color: :red })
   }
 }

@@ -68,7 +68,7 @@ fn Piece.name(self) -> Text {
 }
 
 fn Sketch.contacts(self) -> List<Contact> {
-  var found = List<Contact>()
+  var contacts = List<Contact>()
   for first, one in @pieces {
     for second in first + 1..@pieces.size {
       other = @pieces[second]
@@ -84,12 +84,12 @@ fn Sketch.contacts(self) -> List<Contact> {
       }
 
       if touches {
-        found.push(Contact { first, second, is_vertical: one.row != other.row })
+        contacts.push(Contact { first, second, is_vertical: one.row != other.row })
       }
     }
   }
 
-  found
+  contacts
 }
 
 fn touches_across(left: Cell, between: [Piece], right: Cell) -> Bool {

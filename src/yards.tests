@@ -114,21 +114,21 @@ pub fn Yard.model_text(self) -> Text {
 
 // Returns every path from one of `starts` that passes nothing twice, and nothing that's blocked.
 pub fn Yard.paths_from(self, starts: [Size], blocked: Set<Size>) -> List<List<Size>> {
-  var found = List<List<Size>>(), grown = 0
+  var paths = List<List<Size>>(), grown = 0
   for start in starts {
-    if not blocked.has(start) { found.push([start]) }
+    if not blocked.has(start) { paths.push([start]) }
   }
 
-  while grown < found.size {
-    path = copy found[grown]
+  while grown < paths.size {
+    path = copy paths[grown]
     for next in @items[end(path)].wired_to {
-      if not blocked.has(next) and not path.has(next) { found.push(path + [next]) }
+      if not blocked.has(next) and not path.has(next) { paths.push(path + [next]) }
     }
 
     grown += 1
   }
 
-  found
+  paths
 }
 
 fn end(path: [Size]) -> Size { path[path.size - 1] }
@@ -211,12 +211,13 @@ test "a substation that's drawn and read back conducts as it was built to" (seed
   thrown = Set.of(yard.all([:breaker, :isolator, :ground]).filter(_ => rng.chance(0.5)))
   open = thrown.union(yard.normally_open).difference(thrown.intersection(yard.normally_open))
 
-  found = survey.conditions(station.circuit, samples.switched(station, names(thrown.keys(), " ")))
+  conditions =
+    survey.conditions(station.circuit, samples.switched(station, names(thrown.keys(), " ")))
   labels = yard.labels(open)
   for item in yard.parts() {
     part = id(station, name(item))
     expect station.circuit.kind(part).name == yard.items[item].role.name
-    expect found[part].label == labels[item].words
+    expect conditions[part].label == labels[item].words
   }
 }
 
