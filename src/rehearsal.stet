@@ -38,8 +38,27 @@ pub fn rehearse(model: Model, plan: Plan, stuck: Stuck) -> List<Stage> {
   claim result[0].supply.lost.is_empty()
 
   spec start = plan.as_found(model)
-  claim covers(plan.with_return(model).lines, result.map(stage => stage.point))
-  claim each_follows(model, stuck, start, result)
+  claim has_point_for_each_action(plan.with_return(model).lines, result.map(stage => stage.point))
+
+  // Each stage lists just the customers that it cut off.
+  claim every at in 0..result.size {
+    lists_losses(
+      model.circuit,
+      positions_before(start, result, at),
+      result[at].positions,
+      result[at].supply.lost,
+    )
+  }
+
+  claim every at in 0..result.size {
+    moves_no_other_or_stuck_switch(
+      model.circuit,
+      stuck,
+      positions_before(start, result, at),
+      result[at],
+    )
+  }
+
   claim every at in 0..result.size {
     takes_its_step(
       model,
@@ -67,7 +86,7 @@ pub fn rehearse(model: Model, plan: Plan, stuck: Stuck) -> List<Stage> {
   }
 
   // The plan passes just when nothing is wrong at any stage.
-  claim has_no_findings(result) == is_faultless(model, start, result)
+  claim has_no_findings(result) == deserves_to_pass(model, start, result)
 
   // If it passes, every crew got its permit, and none is still at work.
   claim if has_no_findings(result) {
@@ -85,7 +104,7 @@ pub fn rehearse(model: Model, plan: Plan, stuck: Stuck) -> List<Stage> {
 
     invariant identical(positions, positions_before(start, stages, stages.size))
     invariant identical(permits, permits_before(stages, stages.size))
-    invariant has_no_findings(stages) == is_faultless(model, start, stages)
+    invariant has_no_findings(stages) == deserves_to_pass(model, start, stages)
     invariant if has_no_findings(stages) and stages.last() is some(last) {
       last.standing.is_empty()
     }
@@ -106,7 +125,7 @@ pub fn count_findings(stages: [Stage]) -> Int {
 }
 
 fn points(plan: Plan) -> List<Point> {
-  claim covers(plan.lines, result)
+  claim has_point_for_each_action(plan.lines, result)
 
   var planned: List<Point> = [:start], number = 0
   for line, written in plan.lines {
@@ -141,7 +160,8 @@ fn advance(
     identical(result.positions, before) and result.supply.lost.is_empty()
   }
 
-  claim follows(model.circuit, stuck, before, result)
+  claim lists_losses(model.circuit, before, result.positions, result.supply.lost)
+  claim moves_no_other_or_stuck_switch(model.circuit, stuck, before, result)
   claim takes_its_step(model, stuck, old permits, before, result)
   claim tracks_permits(model, old permits, result)
   claim moves_nothing_covered(before, result)
@@ -154,7 +174,7 @@ fn advance(
   claim if known.is_empty() {
     result.findings.is_empty()
       == (result.standing.is_empty()
-        and is_proper(model, old permits, before, result.positions, point))
+        and meets_needs_of_point(model, old permits, before, result.positions, point))
   }
 
   var positions = before

@@ -6,7 +6,7 @@ part of rehearsal
 
 // Whether there's a start, a point for each of the plan's actions in order, and a finish. A step
 // has its own line and the next number.
-spec fn covers(lines: [Line], planned: [Point]) -> Bool {
+spec fn has_point_for_each_action(lines: [Line], planned: [Point]) -> Bool {
   planned.size >= 2
     and planned[0] is :start
     and planned[planned.size - 1] is :finish
@@ -42,23 +42,20 @@ spec fn permits_before(stages: [Stage], at: Int) -> Permits {
   if 0 < at <= stages.size { stages[at - 1].permits } else { Permits {} }
 }
 
-spec fn each_follows(model: Model, stuck: Stuck, start: Positions, stages: [Stage]) -> Bool {
-  every at in 0..stages.size {
-    follows(model.circuit, stuck, positions_before(start, stages, at), stages[at])
-  }
-}
-
-// Whether the stage lists just the customers that it cut off, moved no switch but that of its own
-// step, and freed no stuck breaker.
-spec fn follows(circuit: Circuit, stuck: Stuck, before: Positions, stage: Stage) -> Bool {
-  lists_losses(circuit, before, stage.positions, stage.supply.lost)
-    and every id in 0..circuit.parts.size {
-      if stage.positions.at(id) != before.at(id) {
-        stage.point is :step(Numbered { step: :move(move), .. })
-          and move.switch == id
-          and stuck.get(id) != before.at(id)
-      }
+// Whether the stage moved no switch but that of its own step, and no breaker from where it's stuck.
+spec fn moves_no_other_or_stuck_switch(
+  circuit: Circuit,
+  stuck: Stuck,
+  before: Positions,
+  stage: Stage,
+) -> Bool {
+  every id in 0..circuit.parts.size {
+    if stage.positions.at(id) != before.at(id) {
+      stage.point is :step(Numbered { step: :move(move), .. })
+        and move.switch == id
+        and stuck.get(id) != before.at(id)
     }
+  }
 }
 
 // Whether the stage's step moved its switch, unless that was in place or stuck, or would have
@@ -127,10 +124,10 @@ pub spec fn has_no_findings(stages: [Stage]) -> Bool {
   every stage in stages { stage.findings.is_empty() }
 }
 
-spec fn is_faultless(model: Model, start: Positions, stages: [Stage]) -> Bool {
+spec fn deserves_to_pass(model: Model, start: Positions, stages: [Stage]) -> Bool {
   every at in 0..stages.size {
     breaks_no_rule(model, stages[at].positions)
-      and is_proper(
+      and meets_needs_of_point(
         model,
         permits_before(stages, at),
         positions_before(start, stages, at),
@@ -146,7 +143,7 @@ spec fn breaks_no_rule(model: Model, positions: Positions) -> Bool {
 
 // What each kind of point needs, apart from the rules that hold throughout. `permits` is as it was
 // before the point.
-spec fn is_proper(
+spec fn meets_needs_of_point(
   model: Model,
   permits: Permits,
   before: Positions,
