@@ -5,6 +5,7 @@ import ./model { Model }
 import ./plan { Plan, Way }
 import ./plan_file { PlanFile }
 import ./rehearsal { Stage }
+import ./saving { Saver }
 import ./switching { Stuck }
 
 // The large fields are Frozen, since the event loop copies an App for every key.
@@ -13,24 +14,25 @@ pub type App {
   pub readonly plan: Plan,
   pub readonly stuck: Stuck = Map(),
   pub readonly stages: Frozen<List<Stage>>,
-  pub readonly selected: Size = 0,    // in `stages`
-  pub readonly traced: Size = 0,      // the finding of that stage whose path is highlighted
+  pub readonly selected: Size = 0,  // in `stages`
+  pub readonly traced: Size = 0,    // the finding of that stage whose path is highlighted
+  pub readonly saver: Saver,
   pub panned_to: (Int, Int)? = none,  // a column and row of the diagram
   pub dialog: Dialog? = none,
   pub notice: Text? = none,  // shown until the next key
-  file: PlanFile,
-  history: List<Version> = [],
-  has_undone_load: Bool = false,  // since the last save or load that succeeded
+  history: List<Undoable> = [],
 }
   // What's shown is never left over from another order of steps, or other stuck breakers.
   claim @stages.value == rehearsal.rehearse(@model.value, @plan, @stuck)
 
-// What undo goes back to.
-data Version { plan: Frozen<Plan>, stuck: Stuck, selected: Size, is_before_load: Bool }
+pub type Change = reorder | stuck_mark | load
+
+// A change that can be undone, and how things stood before it.
+data Undoable { change: Change, plan: Frozen<Plan>, stuck: Stuck, selected: Size }
 
 pub fn App.new(take model: Model, take file: PlanFile) -> App {
   stages = Frozen.of(rehearsal.rehearse(model, file.plan, Map()))
-  App { model: Frozen.of(model), plan: file.plan, stages, file }
+  App { model: Frozen.of(model), plan: file.plan, stages, saver: Saver(file) }
 }
 
 pub fn App.stage(self) -> read Stage { @stages.value[@selected] }
@@ -86,7 +88,7 @@ pub fn App.move_step(edit self, way: Way) {
   :step(numbered) = @stage().point else return
   var moved = @plan
   if not moved.move_step(@model.value, numbered.line, way) { return }
-  @revise(moved, @stuck)
+  @revise(:reorder, moved, @stuck)
   @select(if way is :earlier { @selected - 1 } else { @selected + 1 })
 }
 
@@ -101,57 +103,46 @@ pub fn App.set_stuck(edit self, breaker: Id, position: Position?) {
 
   var stuck = @stuck.filter((id, _) => id != breaker)
   if position is some(held) { stuck[breaker] = held }
-  if stuck != @stuck { @revise(@plan, stuck) }
+  if stuck != @stuck { @revise(:stuck_mark, @plan, stuck) }
 }
 
 pub fn App.undo(edit self) {
-  version = @history.pop() else return
-  if version.is_before_load { @has_undone_load = true }
-  @selected = version.selected
-  @rehearse(version.plan.value, version.stuck)
+  latest = @history.pop() else return
+  @saver.note_undo(latest.change)
+  @selected = latest.selected
+  @rehearse(latest.plan.value, latest.stuck)
 }
 
-pub fn App.is_saved(self) -> Bool { @file.holds(@plan) }
-
-// There's no redo, so the file may have the only copy of a plan that was loaded and then undone.
-pub fn App.would_replace_load(self) -> Bool { @has_undone_load and not @is_saved() }
+pub fn App.is_saved(self) -> Bool { @saver.is_saved(@plan) }
 
 pub fn App.save(edit self) {
-  @file.save(@plan) catch e {
+  @saver.save(@plan) catch e {
     @notice = "Not saved: {e.describe()}."
     return
   }
 
-  @has_undone_load = false
   @notice = "Saved."
 }
 
 pub fn App.reload(edit self) {
   claim @stuck == old @stuck
 
-  @file.reload(@model.value) catch e {
+  @saver.reload(@model.value) catch e {
     @notice = "Not loaded: {e.describe()}."
     return
   }
 
-  @has_undone_load = false
-  if @file.plan == @plan {
+  if @saver.file.plan == @plan {
     @notice = "Loaded. Nothing has changed."
     return
   }
 
-  @revise(@file.plan, @stuck, is_load: true)
+  @revise(:load, @saver.file.plan, @stuck)
   @notice = "Loaded. Press u to go back to the plan that you had."
 }
 
-fn App.revise(edit self, take plan: Plan, take stuck: Stuck, is_load: Bool = false) {
-  @history.push(Version {
-    plan: Frozen.of(@plan),
-    stuck: @stuck,
-    selected: @selected,
-    is_before_load: is_load,
-  })
-
+fn App.revise(edit self, change: Change, take plan: Plan, take stuck: Stuck) {
+  @history.push(Undoable { change, plan: Frozen.of(@plan), stuck: @stuck, selected: @selected })
   @rehearse(plan, stuck)
 }
 

@@ -2,15 +2,12 @@
 import extra/term_ui as ui
 import ./app { App }
 import ./circuit { Id, Position }
+import ./saving { Request }
 
 pub type Dialog =
   | help
   | breakers(Size)  // with the selected row
-  | quit
-  | load
-  | replace(AfterSaving)
-
-pub type AfterSaving = stay | quit
+  | confirm(Request)
 
 const key_guide = """
   ↓ ↑  space  j k   next or previous step
@@ -33,10 +30,7 @@ pub fn show(edit app: App) {
       ui.text(key_guide)
       close_at_escape(edit app)
     })
-    :quit => ui.dialog("quit", "Quit", () => confirm_quit(edit app))
-    :load => ui.dialog("load", "Load", width: :fit, () => confirm_load(edit app))
-    :replace(next) =>
-      ui.dialog("replace", "Save", width: :fit, () => confirm_replace(edit app, next))
+    :confirm(request) => confirm(edit app, request)
     :breakers(row) =>
       ui.dialog("breakers", "Stuck breakers", width: :fixed(60), () => breakers(edit app, row))
   }
@@ -78,37 +72,28 @@ fn mark(edit app: App, breaker: Id, position: Position?) {
   app.dialog = none
 }
 
-fn confirm_quit(edit app: App) {
-  ui.text("Your changes to the plan aren't saved.")
-  if ui.is_pressed(:char('w'), help: "save") { save_or_ask(edit app, :quit) }
-  if ui.is_pressed(:char('d'), help: "discard") { ui.quit() }
-  close_at_escape(edit app)
-}
+fn confirm(edit app: App, request: Request) {
+  match request {
+    :quit => ui.dialog("quit", "Quit", () => {
+      ui.text("Your changes to the plan aren't saved.")
+      if ui.is_pressed(:char('w'), help: "save") {
+        saving.ask_or_carry_out(edit app, :save_and_quit)
+      }
 
-fn confirm_load(edit app: App) {
-  ui.text("Your changes to the plan aren't saved. Load the file anyway?")
-  if ui.is_pressed(:char('d'), help: "discard and load") {
-    app.reload()
-    app.dialog = none
+      if ui.is_pressed(:char('d'), help: "discard") { saving.carry_out(edit app, request) }
+      close_at_escape(edit app)
+    })
+    :load => ui.dialog("load", "Load", width: :fit, () => {
+      ui.text("Your changes to the plan aren't saved. Load the file anyway?")
+      if ui.is_pressed(:char('d'), help: "discard and load") { saving.carry_out(edit app, request) }
+      close_at_escape(edit app)
+    })
+    :save | :save_and_quit => ui.dialog("replace", "Save", width: :fit, () => {
+      ui.text("You undid a load. Replace the plan in the file?")
+      if ui.is_pressed(:char('y'), help: "replace") { saving.carry_out(edit app, request) }
+      close_at_escape(edit app)
+    })
   }
-
-  close_at_escape(edit app)
-}
-
-pub fn save_or_ask(edit app: App, next: AfterSaving) {
-  if app.would_replace_load() { app.dialog = :replace(next) } else { save(edit app, next) }
-}
-
-fn confirm_replace(edit app: App, next: AfterSaving) {
-  ui.text("You undid a load. Replace the plan in the file?")
-  if ui.is_pressed(:char('y'), help: "replace") { save(edit app, next) }
-  close_at_escape(edit app)
-}
-
-fn save(edit app: App, next: AfterSaving) {
-  app.save()
-  app.dialog = none
-  if next is :quit and app.is_saved() { ui.quit() }
 }
 
 fn close_at_escape(edit app: App) {

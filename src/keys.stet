@@ -2,6 +2,7 @@
 import extra/term_ui as ui
 import ./app { App }
 import ./dialogs
+import ./saving
 
 pub fn handle(edit app: App) {
   ui.intercept_keys(_ => {
@@ -20,13 +21,9 @@ pub fn handle(edit app: App) {
   if ui.is_pressed(:char(']'), help: "later") { app.move_step(:later) }
   if ui.is_pressed(:char('u')) { app.undo() }
   if ui.is_pressed(:char('s'), help: "stuck") { app.dialog = dialogs.choose_breaker(app) }
-  if ui.is_pressed(:char('w')) { dialogs.save_or_ask(edit app, :stay) }
-  if ui.is_pressed(:char('l')) {
-    if app.is_saved() { app.reload() } else { app.dialog = :load }
-  }
+  if ui.is_pressed(:char('w')) { saving.ask_or_carry_out(edit app, :save) }
+  if ui.is_pressed(:char('l')) { saving.ask_or_carry_out(edit app, :load) }
 
   if ui.is_pressed(:char('?'), help: "keys") { app.dialog = :help }
-  if ui.is_pressed(:char('q'), help: "quit") {
-    if app.is_saved() { ui.quit() } else { app.dialog = :quit }
-  }
+  if ui.is_pressed(:char('q'), help: "quit") { saving.ask_or_carry_out(edit app, :quit) }
 }

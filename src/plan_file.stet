@@ -9,8 +9,7 @@ pub type PlanFile {
   path: Path,
   contents: Text,
   pub readonly plan: Plan,
-  unconfirmed: Set<Text> = Set(),   // what failed saves since then may have left in it
-  was_found_changed: Bool = false,  // by a save since then
+  failed_writes: Set<Text> = Set(),  // since then. Any of them may be what it now holds.
 }
 
 pub type Problem = inaccessible(io.Error) | invalid(Mistake) | changed
@@ -39,30 +38,19 @@ pub fn PlanFile.reload(edit self, model: Model) {
   self = load(@path, model)
 }
 
-pub fn PlanFile.holds(self, wanted: Plan) -> Bool {
-  wanted == @plan and @unconfirmed.is_empty() and not @was_found_changed
-}
-
 // It won't overwrite what someone else has written since the file was read.
 pub fn PlanFile.save(edit self, revised: Plan) {
-  claim if succeeds { @holds(revised) }
-  claim if fails :changed {
-    every wanted: Plan { not @holds(wanted) }
-  }
+  claim if succeeds { @plan == revised }
 
-  ending = if @contents.contains("\r\n") { "\r\n" } else { "\n" }
-  contents = revised.lines.map(line => line.text + ending).join("")
+  contents = @text_of(revised)
   io.update(@path, on_disk => {
     if on_disk is some(bytes) and not @recognizes(bytes) { fail Problem.changed }
     copy contents.bytes
   }) catch e {
     match e {
-      Problem(refusal) => {
-        @was_found_changed = true
-        fail refusal
-      }
+      Problem(refusal) => fail refusal
       io.Error(error) => {
-        if contents != @contents { @unconfirmed.add(contents) }
+        @failed_writes.add(contents)
         fail Problem.inaccessible(error)
       }
     }
@@ -71,6 +59,14 @@ pub fn PlanFile.save(edit self, revised: Plan) {
   self = PlanFile { path: @path, contents, plan: revised }
 }
 
+// Even the same plan would change it, if saving mends a line's ending or drops a byte-order mark.
+pub fn PlanFile.would_be_changed_by(self, revised: Plan) -> Bool { @text_of(revised) != @contents }
+
+fn PlanFile.text_of(self, revised: Plan) -> Text {
+  ending = if @contents.contains("\r\n") { "\r\n" } else { "\n" }
+  revised.lines.map(line => line.text + ending).join("")
+}
+
 fn PlanFile.recognizes(self, on_disk: [u8]) -> Bool {
-  on_disk == @contents.bytes or @unconfirmed.any(text => on_disk == text.bytes)
+  on_disk == @contents.bytes or @failed_writes.any(text => on_disk == text.bytes)
 }
