@@ -8,6 +8,7 @@ import ./plan
 import ./rehearsal
 import ./samples { id }
 import ./slow_rehearsal { Problems, before_barrier, without_barrier }
+import ./survey
 import ./yards { name, names }
 
 test "any exercise has the stages, problems and paths that it would by hand" (seed: u64) {
@@ -38,7 +39,8 @@ test "work on any part is judged as it would be by hand, wherever the grounds ar
   station = model.read(drill.model_text())
   for open in draws {
     positions = Positions { open: Set.of(open.map(item => id(station, name(item)))) }
-    findings = station.rules.check_work(station.circuit, positions, Set())
+    conditions = survey.conditions(station.circuit, positions)
+    findings = station.rules.check_work(station.circuit, positions, conditions, Set())
     drill.check_findings(station, findings, slow_rehearsal.work_problems(drill, open))
   }
 }

@@ -1,8 +1,7 @@
 // Permits to work, each of which hands some parts over to a crew.
-import ./circuit { Circuit, Id, Positions }
+import ./circuit { Id, Positions }
 import ./finding { Finding }
 import ./model { Model }
-import ./rules { Worksite }
 import ./survey { Condition }
 import ./switching { Move }
 
@@ -46,8 +45,10 @@ pub fn Permits.issue(
   edit self,
   model: Model,
   positions: Positions,
+  conditions: [Condition],
   permit: Permit,
 ) -> List<Finding> {
+  proved require conditions == survey.conditions(model.circuit, positions)
   claim result.is_empty() == (old self).can_issue(model, positions, permit)
   claim @in_force == if result.is_empty() { old @in_force + [permit] } else { old @in_force }
   claim every id: Id {
@@ -59,16 +60,15 @@ pub fn Permits.issue(
     return [Finding { problem: :already_in_force(permit.name) }]
   }
 
-  refusals = permit.parts.filter_map(part => refusal(model, positions, part))
+  refusals = permit.parts.filter_map(part => {
+    reason = try model.rules.permit_site(part).check(model.circuit, positions, conditions)
+    Finding { problem: :refused(reason.problem), path: reason.path }
+  })
+
   if not refusals.is_empty() { return refusals }
   @in_force.push(permit)
   @ever_covered.extend(permit.parts)
   []
-}
-
-fn refusal(model: Model, positions: Positions, part: Id) -> Finding? {
-  finding = try model.rules.permit_site(part).check(model.circuit, positions)
-  Finding { problem: :refused(finding.problem), path: finding.path }
 }
 
 pub fn Permits.cancel(edit self, name: Str) -> List<Finding> {
@@ -102,48 +102,23 @@ pub fn Permits.objection(self, model: Model, before: Positions, move: Move) -> F
   if @in_force.is_empty() { return none }
 
   // One survey does for all the permits, however many there are.
-  conditions = survey.conditions(model.circuit, switching.after(before, move))
+  after = switching.after(before, move)
+  conditions = survey.conditions(model.circuit, after)
   for permit in @in_force {
     for part in permit.parts {
+      if part == move.switch { return permit.stop(part, :unmoved, []) }
       site = model.rules.permit_site(part)
-      need = unmet_need(model.circuit, site, move, conditions) else continue
-      path: List<Id> = match need {
-        :unmoved => []
-        :isolated => new_exposure(model.circuit, switching.after(before, move), site)
-        :grounded => lost_ground(model.circuit, before, conditions, part)
+      lack = site.lack(model.circuit, conditions) else continue
+      return match lack {
+        :isolation => permit.stop(part, :isolated, site.exposure(model.circuit, after))
+        :ground => permit.stop(part, :grounded, site.lost_ground(model.circuit, before, conditions))
       }
-
-      return Finding { problem: :stopped_by_permit(permit.name, part, need), path }
     }
   }
 
   none
 }
 
-// `after` has each part's condition as the step would leave it.
-fn unmet_need(circuit: Circuit, site: Worksite, move: Move, after: [Condition]) -> Need? {
-  if site.part == move.switch { return :unmoved }
-  sides = site.sides(circuit)
-  if not sides.all(side => after[side].is_isolated) { return :isolated }
-  if site.needs_ground and not sides.all(side => after[side].is_grounded) { return :grounded }
-  none
-}
-
-fn new_exposure(circuit: Circuit, after: Positions, site: Worksite) -> List<Id> {
-  for side in site.sides(circuit) {
-    if rules.exposure(circuit, after, side) is some(path) { return path }
-  }
-
-  panic("a part that isn't isolated has a path from a source")
-}
-
-// Returns a path that the step would cut, from the part to a grounding switch.
-fn lost_ground(circuit: Circuit, before: Positions, after: [Condition], part: Id) -> List<Id> {
-  if survey.ground_path(circuit, before, part) is some(path) { return path }
-
-  // A barrier or an open switch has a ground on each side, and may lose just one of them.
-  side = circuit.parts[part].neighbors.first_where(wire => not after[wire].is_grounded)
-    else panic("one of its sides would lose its ground")
-  path = survey.ground_path(circuit, before, side) else panic("the permit has kept it grounded")
-  [part] + path
+fn Permit.stop(self, part: Id, need: Need, take path: List<Id>) -> Finding {
+  Finding { problem: :stopped_by_permit(@name, part, need), path }
 }

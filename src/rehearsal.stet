@@ -10,6 +10,7 @@ import ./permits { Permits }
 import ./plan { Content, Step, Line, Plan, actions, is_as_found }
 import ./rules { Breach }
 import ./supply { Supply, lists_losses }
+import ./survey
 import ./switching { Outcome, Move, Stuck, is_faulted }
 
 // `line` is the step's index in `Plan.lines`, and `number` counts the steps from 1.
@@ -177,20 +178,27 @@ fn advance(
         and meets_needs_of_point(model, old permits, before, result.positions, point))
   }
 
-  var positions = before
-  findings: List<Finding> = match point {
-    :start => []
-    :work => model.rules.check_work(model.circuit, positions, permits.ever_covered)
-    :step(numbered) => match numbered.step {
-      :move(move) => attempt(model, stuck, permits, edit positions, move)
-        + model.rules.check_move(model.circuit, before, move)
-      :issue(permit) => permits.issue(model, positions, permit)
-      :cancel(name) => permits.cancel(name)
-    }
-    :finish => judge_finish(model, positions) + permits.check_finish()
+  var positions = before, findings = List<Finding>()
+  if point is :step(Numbered { step: :move(move), .. }) {
+    findings = attempt(model, stuck, permits, edit positions, move)
+      + model.rules.check_move(model.circuit, before, move)
   }
 
-  standing = model.rules.breaches(model.circuit, positions)
+  // No switch moves after this, so one survey does for the work, the permits and the rules.
+  conditions = survey.conditions(model.circuit, positions)
+  match point {
+    :start => {}
+    :work =>
+      findings = model.rules.check_work(model.circuit, positions, conditions, permits.ever_covered)
+    :step(numbered) => match numbered.step {
+      :move(_) => {}
+      :issue(permit) => findings = permits.issue(model, positions, conditions, permit)
+      :cancel(name) => findings = permits.cancel(name)
+    }
+    :finish => findings = judge_finish(model, positions) + permits.check_finish()
+  }
+
+  standing = model.rules.breaches(model.circuit, positions, conditions)
   begun = standing.difference(known).map(breach => breach.explain(model.circuit, before, positions))
   Stage {
     point,

@@ -2,8 +2,9 @@
 import ./circuit { Id, Position }
 import ./mistake
 import ./model { Model }
-import ./rules { Interlock, Worksite }
+import ./rules { Interlock }
 import ./switching { Move }
+import ./worksite { Worksite }
 
 // `words` are those after `rule`.
 pub fn add(edit model: Model, words: [Str], line: Int) {

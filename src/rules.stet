@@ -2,14 +2,12 @@
 import ./circuit { Circuit, Id, Position, Positions }
 import ./finding { Finding }
 import ./paths
-import ./survey
+import ./survey { Condition }
 import ./switching { Move }
+import ./worksite { Worksite }
 
 // `move` may only be made while `other` is at `position`.
 pub data Interlock { move: Move, other: Id, position: Position }
-
-// What has to be isolated before a crew can work on it.
-pub data Worksite { part: Id, needs_ground: Bool }
 
 pub data Rules {
   written: List<Text> = [],  // in the instructor's words
@@ -38,11 +36,17 @@ pub spec fn Rules.is_broken(self, circuit: Circuit, positions: Positions, breach
   }
 }
 
-pub fn Rules.breaches(self, circuit: Circuit, positions: Positions) -> Set<Breach> {
+pub fn Rules.breaches(
+  self,
+  circuit: Circuit,
+  positions: Positions,
+  conditions: [Condition],
+) -> Set<Breach> {
+  proved require conditions == survey.conditions(circuit, positions)
+
   // None is missed, and none is made up.
   claim every breach: Breach { result.has(breach) == @is_broken(circuit, positions, breach) }
 
-  conditions = survey.conditions(circuit, positions)
   var broken = Set<Breach>()
   for customer in @keep_supplied {
     invariant every breach: Breach {
@@ -88,9 +92,9 @@ pub fn Rules.breaches(self, circuit: Circuit, positions: Positions) -> Set<Breac
 // Finds the path behind a breach that has just begun. For a customer, it's the feed that they lost.
 pub fn Breach.explain(self, circuit: Circuit, before: Positions, now: Positions) -> Finding {
   path = match self {
-    :unsupplied(customer) => feed(circuit, before.open, customer)
+    :unsupplied(customer) => survey.feed(circuit, before.open, customer)
     :connected(one, other) => paths.find(circuit, now.open, :part(one), :part(other))
-    :exposed_ground(ground) => exposure(circuit, now, ground)
+    :exposed_ground(ground) => survey.exposure(circuit, now, ground)
   }
 
   Finding { problem: :breach(self), path: path else [] }
@@ -137,95 +141,28 @@ pub fn Rules.permit_site(self, part: Id) -> Worksite {
   if @worksites.has(isolated) and not @worksites.has(grounded) { isolated } else { grounded }
 }
 
-pub spec fn Worksite.is_ready(self, circuit: Circuit, positions: Positions) -> Bool {
-  if @part < circuit.parts.size and circuit.kind(@part) is :breaker | :isolator | :ground {
-    every side in circuit.parts[@part].neighbors { @is_ready_at(circuit, positions, side) }
-  } else {
-    @is_ready_at(circuit, positions, @part)
-  }
-}
-
-spec fn Worksite.is_ready_at(self, circuit: Circuit, positions: Positions, id: Id) -> Bool {
-  survey.is_isolated(circuit, positions, id)
-    and (not @needs_ground or survey.is_grounded(circuit, positions, id))
-}
-
 pub fn Rules.check_work(
   self,
   circuit: Circuit,
   positions: Positions,
+  conditions: [Condition],
   permitted: Set<Id>,
 ) -> List<Finding> {
+  proved require conditions == survey.conditions(circuit, positions)
   claim result.is_empty() == @allow_work(circuit, positions, permitted)
 
   sites = @worksites.filter(site => not permitted.has(site.part))
-  if not @permit_before_work {
-    return sites.filter_map(site => site.check(circuit, positions))
+  if @permit_before_work {
+    // A part may have both rules for work, and that's still one problem.
+    return Set.of(sites.map(site => site.part)).map(part => Finding { problem: :no_permit(part) })
   }
 
-  // A part may have both rules for work, and that's still one problem.
-  Set.of(sites.map(site => site.part)).map(part => Finding { problem: :no_permit(part) })
-}
+  var findings = List<Finding>()
+  for at, site in sites {
+    invariant findings.is_empty() == every i in 0..at { sites[i].is_ready(circuit, positions) }
 
-pub fn Worksite.check(self, circuit: Circuit, positions: Positions) -> Finding? {
-  claim (result is none) == @is_ready(circuit, positions)
-
-  sides = @sides(circuit)
-  for at, side in sides {
-    invariant every i in 0..at { survey.is_isolated(circuit, positions, sides[i]) }
-
-    if exposure(circuit, positions, side) is some(path) {
-      return Finding { problem: :not_isolated(@part), path }
-    }
+    if site.check(circuit, positions, conditions) is some(finding) { findings.push(finding) }
   }
 
-  is_grounded = survey.grounding(circuit, positions)
-  if @needs_ground and not sides.all(side => is_grounded[side]) {
-    return missing_ground(circuit, positions, is_grounded, @part)
-  }
-
-  none
-}
-
-// An open switch can be safe on one side and live on the other.
-pub fn Worksite.sides(self, circuit: Circuit) -> List<Id> {
-  if circuit.kind(@part).is_switch() { circuit.parts[@part].neighbors } else { [@part] }
-}
-
-// Finds the path from an ungrounded side of the part to a ground that doesn't count, if there's
-// one.
-fn missing_ground(
-  circuit: Circuit,
-  positions: Positions,
-  is_grounded: [Bool],
-  part: Id,
-) -> Finding {
-  kind = circuit.kind(part)
-  sides: List<Id> = if kind.is_switch() or kind.is_barrier() {
-    circuit.parts[part].neighbors
-  } else {
-    [part]
-  }
-
-  for side in sides {
-    if is_grounded[side] { continue }
-    path = paths.find(circuit, positions.open, :part(side), :kind(:ground)) else continue
-    barrier = path.first_where(id => circuit.kind(id).is_barrier())
-      else panic("a side with a clear path to ground is grounded")
-    return Finding { problem: :ground_beyond(part, barrier), path }
-  }
-
-  Finding { problem: :not_grounded(part) }
-}
-
-// Returns the path that keeps a part from being isolated: a closed one from a source if there is
-// one, or else one that only breakers hold open.
-pub fn exposure(circuit: Circuit, positions: Positions, part: Id) -> List<Id>? {
-  claim (result is none) == survey.is_isolated(circuit, positions, part)
-
-  feed(circuit, positions.open, part) else feed(circuit, survey.gaps(circuit, positions), part)
-}
-
-fn feed(circuit: Circuit, blocked: Set<Id>, part: Id) -> List<Id>? {
-  paths.find(circuit, blocked, :kind(:source), :part(part))
+  findings
 }

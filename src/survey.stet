@@ -79,7 +79,7 @@ pub fn conditions(circuit: Circuit, positions: Positions) -> List<Condition> {
 }
 
 // Returns whether each part is grounded.
-pub fn grounding(circuit: Circuit, positions: Positions) -> List<Bool> {
+fn grounding(circuit: Circuit, positions: Positions) -> List<Bool> {
   claim result.size == circuit.parts.size
   claim every id in 0..result.size { result[id] == is_grounded(circuit, positions, id) }
 
@@ -104,6 +104,19 @@ fn direct_grounding(circuit: Circuit, positions: Positions) -> List<Bool> {
   }
 
   paths.reached(circuit, blocked, :kind(:ground))
+}
+
+// Returns the path that keeps a part from being isolated: a closed one from a source if there is
+// one, or else one that only breakers hold open.
+pub fn exposure(circuit: Circuit, positions: Positions, part: Id) -> List<Id>? {
+  claim (result is none) == is_isolated(circuit, positions, part)
+
+  feed(circuit, positions.open, part) else feed(circuit, gaps(circuit, positions), part)
+}
+
+// Returns a path from a source to the part.
+pub fn feed(circuit: Circuit, blocked: Set<Id>, part: Id) -> List<Id>? {
+  paths.find(circuit, blocked, :kind(:source), :part(part))
 }
 
 // Returns a path that counts as a ground, from a part that isn't a barrier to a grounding switch.
@@ -136,7 +149,7 @@ table condition(live: Bool, exposed: Bool, grounded: Bool) -> Condition {
 
 // The open switches that count toward isolation. A breaker doesn't, since it can close by remote
 // control and has no gap that a worker can see.
-pub fn gaps(circuit: Circuit, positions: Positions) -> Set<Id> {
+fn gaps(circuit: Circuit, positions: Positions) -> Set<Id> {
   claim every id in 0..circuit.parts.size {
     result.has(id) == (positions.at(id) is :open and circuit.kind(id) is not :breaker)
   }
