@@ -1,4 +1,5 @@
-// Takes a whole plan through a model, and records what each step does.
+// Takes a whole plan through a model, and records what each step does. The terms that its claims
+// use are defined in rehearsal_spec.stet.
 part rehearsal_spec
 
 import ./circuit { Circuit, Id, Positions }
@@ -7,11 +8,11 @@ import ./finding { Finding }
 import ./model { Model }
 import ./paths { is_path }
 import ./permits { Permits }
-import ./plan { Content, Step, Line, Plan, actions, is_as_found }
+import ./plan { Content, Line, Plan, Step, actions, is_as_found }
 import ./rules { Breach }
 import ./supply { Supply, lists_losses }
 import ./survey
-import ./switching { Outcome, Move, Stuck, is_faulted }
+import ./switching { Move, Outcome, Stuck, is_faulted }
 
 // `line` is the step's index in `Plan.lines`, and `number` counts the steps from 1.
 pub data Numbered { step: Step, line: Size, number: Int }
@@ -200,6 +201,7 @@ fn advance(
 
   standing = model.rules.breaches(model.circuit, positions, conditions)
   begun = standing.difference(known).map(breach => breach.explain(model.circuit, before, positions))
+  prove every finding in begun { finding.problem is :breach(_) }
   Stage {
     point,
     positions,
@@ -219,6 +221,9 @@ fn attempt(
   move: Move,
 ) -> List<Finding> {
   claim if permits.are_ready(model, old positions) { permits.are_ready(model, positions) }
+  claim if positions.at(move.switch) != (old positions).at(move.switch) {
+    every finding in result { finding.problem is :under_load(_) }
+  }
 
   var after = positions
   outcome = switching.carry_out(model.circuit, edit after, stuck, move)

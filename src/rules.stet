@@ -108,6 +108,7 @@ pub spec fn Rules.allow_move(self, before: Positions, move: Move) -> Bool {
 
 pub fn Rules.check_move(self, circuit: Circuit, before: Positions, move: Move) -> List<Finding> {
   claim result.is_empty() == @allow_move(before, move)
+  claim every finding in result { finding.problem is :out_of_order(_) }
 
   @interlocks
     .filter(rule => rule.move == move and before.at(rule.other) != rule.position)
