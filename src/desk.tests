@@ -11,6 +11,7 @@ import ./view
 // What a terminal sends for these keys.
 pub const escape = "\x1b"
 pub const down = "\x1b[B"
+pub const home = "\x1b[H"
 pub const end = "\x1b[F"
 
 pub data Desk { app: App, session: ui.Session }
