@@ -9,7 +9,7 @@ There are three kinds of switch. A **breaker** can interrupt current. An **isola
 - A part is **live** if a closed path reaches it from a source.
 - It's **dead** if no source reaches it, but one would if the breakers closed. An open breaker isn't isolation.
 - It's **isolated** if no source would reach it even with every breaker closed.
-- It's **grounded** if a closed path reaches it from a closed grounding switch, through no breaker, transformer or customer. The screen calls it "isolated and grounded" or "grounded, not isolated".
+- It's **grounded** if a closed path reaches it from a closed grounding switch, through no breaker, transformer or customer. A transformer needs such a path on each side. The screen says "isolated and grounded" or "grounded, not isolated".
 - A breaker is **stuck** if you've marked it as failed, to see what that does to your plan. One that's stuck closed can close but can't open, and one that's stuck open can open but can't close. The mark doesn't move it, so a breaker can work on the way out and fail on the return.
 
 ## Rehearsing a plan

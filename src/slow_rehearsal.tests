@@ -1,5 +1,7 @@
 // Rehearses an exercise slowly, by the rules in README.md and NOTES.md. It lists every path, and
 // shares no code with the program, even where the two look alike.
+//
+// What other files call is a plain function, since they can't see a method that's added here.
 import ./drills { Drill, Job, Move, Step }
 import ./yards { name, names }
 
